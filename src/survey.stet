@@ -1,0 +1,122 @@
+// Reads a survey: a CSV file with a row for each village and a column for each question.
+import csv
+import ./runs { AnswerId }
+
+const village_headings: List<Text> = ["village", "latitude", "longitude"]
+
+// The coordinates are kept as they were written, so that they read back exactly too.
+pub data Village { name: Text, latitude: Latitude, longitude: Longitude }
+
+type Latitude = Text where is_degrees(it, 90.0)
+type Longitude = Text where is_degrees(it, 180.0)
+
+// `answers` has the question's distinct cells, and `cells` says which of them each village gave.
+pub data Column { question: Text, answers: List<Text>, cells: List<AnswerId> }
+
+pub data Survey { villages: List<Village>, columns: List<Column> }
+
+// A mistake in a file that the user wrote.
+pub data Mistake { line: Int, message: Text }
+
+pub fn Mistake.of(error: csv.ParseError) -> Mistake {
+  Mistake { line: error.line, message: "{error.kind.message()}" }
+}
+
+fn is_degrees(text: Str, limit: F64) -> Bool {
+  text.to_float() is some(degrees) and degrees.abs() <= limit
+}
+
+// Returns the separator with which the text's first row begins with these headings. Swiss
+// spreadsheets write semicolons.
+pub fn separator_for(text: Str, headings: [Text]) -> csv.Separator {
+  separators: [csv.Separator; 3] = [',', ';', '\t']
+  for separator in separators {
+    var reader = csv.reader(text, separator)
+    has_row = reader.next() catch _ { continue }  // Quotes only parse with the right separator.
+    if has_row and reader.row.first_items(headings.size) == headings { return separator }
+  }
+
+  fail Mistake { line: 1, message: "expected a CSV header that begins {headings.join(",")}" }
+}
+
+pub fn parse(text: Str) -> Survey fails Mistake {
+  var reader = csv.reader(text, separator_for(text, village_headings))
+  _ = reader.next() catch e { fail Mistake.of(e) }
+  questions = copy reader.row[village_headings.size..]
+  check_questions(questions, reader.line)
+
+  var villages = List<Village>(), names = Set<Text>()
+  var ids = List.filled(questions.size, Map<Text, AnswerId>())
+  var cells = List.filled(questions.size, List<AnswerId>())
+  while reader.next() catch e { fail Mistake.of(e) } {
+    village = parse_village(reader.row, questions.size, reader.line)
+    if names.has(village.name) {
+      fail Mistake { line: reader.line, message: "there's already a village \"{village.name}\"" }
+    }
+
+    names.add(village.name)
+    villages.push(village)
+    for question, cell in reader.row[village_headings.size..] {
+      next_id = u32(ids[question].size)
+      cells[question].push(ids[question].get_or_insert(cell, next_id))
+    }
+  }
+
+  if villages.is_empty() {
+    fail Mistake { line: 1, message: "the survey has no villages" }
+  }
+
+  columns = List.filled_by(questions.size, at => {
+    Column { question: questions[at], answers: ids[at].keys(), cells: cells[at] }
+  })
+
+  Survey { villages, columns }
+}
+
+fn check_questions(questions: [Text], line: Int) {
+  if questions.is_empty() {
+    fail Mistake { line, message: "the survey has no questions" }
+  }
+
+  var seen = Set<Text>()
+  for question in questions {
+    if question.is_blank() { fail Mistake { line, message: "a question has no name" } }
+    if seen.has(question) {
+      fail Mistake { line, message: "there's already a question \"{question}\"" }
+    }
+
+    seen.add(question)
+  }
+}
+
+fn parse_village(row: [Text], question_count: Int, line: Int) -> Village {
+  expected = village_headings.size + question_count
+  if row.size != expected {
+    fail Mistake { line, message: "expected {expected} cells, but found {row.size}" }
+  }
+
+  if row[0].is_blank() { fail Mistake { line, message: "the village has no name" } }
+  latitude = Latitude.of(row[1])
+    else fail Mistake { line, message: "the latitude \"{row[1]}\" isn't a number from -90 to 90" }
+  longitude = Longitude.of(row[2]) else fail Mistake {
+    line,
+    message: "the longitude \"{row[2]}\" isn't a number from -180 to 180",
+  }
+
+  Village { name: row[0], latitude, longitude }
+}
+
+// Writes the survey in the form that `parse` reads.
+pub fn Survey.to_csv(self) -> Text {
+  var writer = csv.Writer.for_programs(',', line_ending: :lf)
+  writer.write_row(village_headings + @columns.map(column => column.question))
+  for row, village in @villages {
+    writer.write_cell(village.name)
+    writer.write_cell(village.latitude)
+    writer.write_cell(village.longitude)
+    for column in @columns { writer.write_cell(column.answers[column.cells[row]]) }
+    writer.end_row()
+  }
+
+  writer.take_text()
+}

@@ -1,0 +1,44 @@
+const header = "village,latitude,longitude,apple,onion\n"
+
+test "each distinct cell gets a number" {
+  survey = parse("{header}Bern,46.950,7.45,a|b,\nThun,46.76,7.63,b|a,x\nBiel,47.14,7.25,a|b,\n")
+  expect survey.villages[0] == Village { name: "Bern", latitude: "46.950", longitude: "7.45" }
+  expect survey.columns[0]
+    == Column { question: "apple", answers: ["a|b", "b|a"], cells: [0, 1, 0] }
+  expect survey.columns[1] == Column { question: "onion", answers: ["", "x"], cells: [0, 1, 0] }
+}
+
+test "a spreadsheet's semicolons, quotes and line endings are understood" {
+  survey = parse("\u{feff}\"village\";latitude;longitude;\"a;b\"\r\nBern;46.95;7.45;x,y\r\n")
+  expect survey.to_csv() == "village,latitude,longitude,a;b\nBern,46.95,7.45,\"x,y\"\n"
+}
+
+test "any cells read back" (rows: List<(Text, Text)>) {
+  var text = copy header
+  for at, (apple, onion) in rows {
+    csv.add_exact_row(edit text, ["v{at}", "47", "8", apple, onion], ',', :lf)
+  }
+
+  if not rows.is_empty() { expect parse(text).to_csv() == text }
+}
+
+fn mistake_in(text: Str) -> Text {
+  _ = parse(text) catch e { return "{e.line}: {e.message}" }
+  "none"
+}
+
+test "a mistake is reported with its line" {
+  expect mistake_in("") == "1: expected a CSV header that begins village,latitude,longitude"
+  expect mistake_in(header) == "1: the survey has no villages"
+  expect mistake_in("village,latitude,longitude\nA,1,2\n") == "1: the survey has no questions"
+  expect mistake_in("village,latitude,longitude,a,\n") == "1: a question has no name"
+  expect mistake_in("village,latitude,longitude,a,a\n") == "1: there's already a question \"a\""
+  expect mistake_in("{header}A,1,2,x\n") == "2: expected 5 cells, but found 4"
+  expect mistake_in("{header},1,2,x,y\n") == "2: the village has no name"
+  expect mistake_in("{header}A,1,2,x,y\nA,3,4,,\n") == "3: there's already a village \"A\""
+  expect mistake_in("{header}A,NaN,2,,\n")
+    == "2: the latitude \"NaN\" isn't a number from -90 to 90"
+  expect mistake_in("{header}A,1,181,,\n")
+    == "2: the longitude \"181\" isn't a number from -180 to 180"
+  expect mistake_in("{header}A,1,2,\"x,y\n").starts_with("2: ")
+}
