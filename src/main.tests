@@ -1,0 +1,71 @@
+// These tests run the real main on a simulated machine.
+import server/scenarios { CommandResult, check_all_or_nothing, check_concurrent, run_command }
+
+// Four villages in a line from west to east, in the order Au, Bach, Cham, Dorf.
+const line_survey = """
+  village,latitude,longitude,apple,onion,snow
+  Cham,47,8.2,Bätzi|Bütschgi,Bölle,
+  Au,47,8.0,Gröibschi,Zibele,schneie
+  Dorf,47,8.3,Bütschgi,Bölle,schniie
+  Bach,47,8.1,Gröibschi,Zibele,
+
+  """
+
+const other_survey = "village,latitude,longitude,apple\nAu,47,8,Ürbsi\n"
+
+// Runs a test's commands on a machine where `line` is the index of `line_survey`.
+fn with_index(scene: fn()) {
+  files = [("line.csv", line_survey.bytes), ("other.csv", other_survey.bytes)]
+  scenarios.run(main, autostart: false, files: files, () => {
+    expect run_command("build line.csv -o line").exit_code == 0
+    scene()
+  })
+}
+
+fn printed(lines: [Str]) -> CommandResult { CommandResult { stdout: lines.join("\n") + "\n" } }
+
+fn refused(message: Str) -> CommandResult {
+  CommandResult { exit_code: 1, stderr: "dialectmap: {message}\n" }
+}
+
+test "export and show read the answers back" with scenarios {
+  with_index(() => {
+    expect run_command("export line") == CommandResult { stdout: line_survey }
+    expect run_command("show line Cham")
+      == printed(["question,answer", "apple,Bätzi|Bütschgi", "onion,Bölle", "snow,"])
+    expect run_command("show line Rom") == refused("there's no village \"Rom\"")
+  })
+}
+
+test "a build that's refused changes no file" with scenarios {
+  with_index(() => {
+    scenarios.write_file("short.csv", "village,latitude,longitude,apple\nAu,47,8\n")
+    scenarios.write_file("latin1.csv", [u8(0xfc)])
+    expect run_command("build short.csv -o line")
+      == refused("short.csv, line 2: expected 4 cells, but found 3")
+    expect run_command("build latin1.csv -o line") == refused("latin1.csv isn't UTF-8 text")
+    expect run_command("build none.csv -o line") == refused("\"none.csv\": no such file or folder")
+    expect run_command("build line.csv -o ./line.csv") == refused("--out would overwrite line.csv")
+    expect run_command("build line.csv").exit_code == 2
+    expect scenarios.read_file("line.csv") == line_survey
+    expect run_command("export line").stdout == line_survey
+  })
+}
+
+test "a file that isn't a whole index is refused" with scenarios {
+  with_index(() => {
+    file = scenarios.read_file_bytes("line") else panic("it was built")
+    scenarios.write_file("cut", file[..file.size - 1])
+    expect run_command("export cut") == refused("cut is damaged, so build it again")
+    expect run_command("export line.csv") == refused("line.csv isn't a dialect map index")
+  })
+}
+
+test "whatever fails in a build, the index is the old one or the new one" with scenarios {
+  with_index(() => check_all_or_nothing("build other.csv -o line", reads: ["export line"]))
+}
+
+test "two commands at once act as if one ran after the other" with scenarios {
+  second = each("build line.csv -o line", "export line")
+  with_index(() => check_concurrent("build other.csv -o line", second))
+}
