@@ -1,0 +1,83 @@
+// Compares every village with every other, for the chain.
+//
+// This is the one job that grows with the square of the number of villages, so the cells are sliced
+// into bit planes. Plane k has bit k of each answer's number. Two villages differ wherever any of
+// their planes do, so a few vector instructions compare 256 questions.
+import parallel
+import ./answers
+import ./survey { Column, Survey }
+
+const plane_words = 4
+const block_size = 64 * plane_words
+
+// One bit for each question of a block.
+type Plane = [u64; plane_words]
+
+// How two villages' cells compare. Each field is a number of questions.
+pub data Pair {
+  breaks: u32,     // The cells differ, so a run would end between the two.
+  compared: u32,   // Both villages answered.
+  identical: u32,  // Both answered, and with the same cell.
+}
+
+pub type Distances {
+  pub readonly question_count: Size,
+  pairs: List<List<Pair>>,  // For each row, its pairs with the rows up to itself.
+}
+
+pub fn Distances.new(survey: Survey) -> Distances {
+  most_answers = survey.columns.map(column => column.answers.size).max() else 1
+  depth = u64(most_answers - 1).bit_width()
+  answered = parallel.map(survey.columns, column => column.answers.map(answers.is_answered))
+  planes =
+    parallel.filled_by(survey.villages.size, row => slice(survey.columns, answered, row, depth))
+  pairs = parallel.filled_by(planes.size, row => compare_all(planes[row], planes[..row + 1], depth))
+  Distances { question_count: survey.columns.size, pairs }
+}
+
+pub fn Distances.village_count(self) -> Size { @pairs.size }
+
+pub fn Distances.between(self, a: Size, b: Size) -> Pair { @pairs[max(a, b)][min(a, b)] }
+
+// Returns one village's planes. For each block of questions, one plane says which are answered, and
+// then `depth` planes hold the answers' numbers.
+fn slice(columns: [Column], answered: [List<Bool>], row: Size, depth: Size) -> List<Plane> {
+  var planes = List.filled(columns.size.ceil_div(block_size) * (depth + 1), [u64(0); plane_words])
+  for question, column in columns {
+    answer = column.cells[row]
+    first = question / block_size * (depth + 1)
+    word = question / 64 % plane_words
+    bit = question % 64
+    planes[first][word] |= u64(Int(answered[question][answer])) << bit
+    for k in 0..depth { planes[first + 1 + k][word] |= (u64(answer) >> k & 1) << bit }
+  }
+
+  planes
+}
+
+simd fn compare_all(own: [Plane], others: [List<Plane>], depth: Size) -> List<Pair> {
+  var pairs = List<Pair>()
+  for other in others { pairs.push(compare(own, other, depth)) }
+  pairs
+}
+
+inline fn compare(a: [Plane], b: [Plane], depth: Size) -> Pair {
+  require a.size == b.size
+
+  var breaks = 0, compared = 0, identical = 0
+  for first in 0..a.size by depth + 1 {
+    var differ = [u64(0); plane_words]
+    for at in first + 1..first + 1 + depth {
+      for k in 0..plane_words { differ[k] |= a[at][k] ^ b[at][k] }
+    }
+
+    for k in 0..plane_words {
+      both = a[first][k] & b[first][k]
+      breaks += differ[k].count_ones()
+      compared += both.count_ones()
+      identical += (both & ~differ[k]).count_ones()
+    }
+  }
+
+  Pair { breaks: u32(breaks), compared: u32(compared), identical: u32(identical) }
+}
