@@ -2,6 +2,8 @@
 import cli
 import io
 import system
+import ./chain
+import ./distances { Distances }
 import ./index { Index, Unreadable }
 import ./reports { Unknown }
 import ./survey { Mistake }
@@ -11,6 +13,7 @@ type Command =
   | build(survey: cli.File, Build)        // pack a survey, which is a CSV file, as an index
   | export(index: cli.File)               // print the whole survey again, as CSV
   | show(index: cli.File, village: Text)  // print one village's answers, as CSV
+  | chain(index: cli.File)                // list the villages in the chain's order
 
 data Build {
   out: cli.File,  // the index to write
@@ -38,9 +41,10 @@ fn check_distinct(input: cli.File, out: cli.File) {
 fn build(file: cli.File, out: cli.File) -> Text {
   check_distinct(file, out)
   given = read_text(file.text(), io.read(file.path()), text => survey.parse(text))
-  encoded = Index(given, List<Size>.filled_by(given.villages.size, row => row)).encode()
+  arranged = chain.arrange(Distances(given))
+  encoded = Index(given, arranged.rows).encode()
   io.save(out.path(), encoded)
-  reports.built(given, encoded.size)
+  reports.built(given, arranged, encoded.size)
 }
 
 // Runs are unpacked as they're needed, so `query` can find damage too.
@@ -56,6 +60,7 @@ fn run(command: Command) -> Text {
     :build(file, options) => build(file, options.out)
     :export(file) => ask(file, atlas => atlas.to_survey().to_csv())
     :show(file, village) => ask(file, atlas => reports.answers(atlas, village))
+    :chain(file) => ask(file, atlas => reports.village_order(atlas))
   }
 }
 

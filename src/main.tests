@@ -37,6 +37,18 @@ test "export and show read the answers back" with scenarios {
   })
 }
 
+test "build chains the villages, and says how many runs that saved" with scenarios {
+  with_index(() => {
+    expect run_command("build line.csv -o line") == printed([
+      "Runs in the survey's order  12",
+      "After chaining               9",
+      "After 0 reversals            9",
+      "Packed 4 villages and 3 questions into 183 bytes.",
+    ])
+    expect run_command("chain line") == printed(["1  Cham", "2  Dorf", "3  Au", "4  Bach"])
+  })
+}
+
 test "a build that's refused changes no file" with scenarios {
   with_index(() => {
     scenarios.write_file("short.csv", "village,latitude,longitude,apple\nAu,47,8\n")
