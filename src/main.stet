@@ -10,10 +10,12 @@ import ./survey { Mistake }
 
 // Packs a dialect survey as runs, and answers questions from them.
 type Command =
-  | build(survey: cli.File, Build)        // pack a survey, which is a CSV file, as an index
-  | export(index: cli.File)               // print the whole survey again, as CSV
+  | build(survey: cli.File, Build)  // pack a survey, which is a CSV file, as an index
+  | export(index: cli.File)  // print the whole survey again, as CSV
   | show(index: cli.File, village: Text)  // print one village's answers, as CSV
-  | chain(index: cli.File)                // list the villages in the chain's order
+  | chain(index: cli.File)  // list the villages in the chain's order
+  | questions(index: cli.File)  // list the questions, with their forms and runs
+  | where(index: cli.File, question: Text, form: Text?)  // list where a form is used, or each form
 
 data Build {
   out: cli.File,  // the index to write
@@ -59,8 +61,10 @@ fn run(command: Command) -> Text {
   match command {
     :build(file, options) => build(file, options.out)
     :export(file) => ask(file, atlas => atlas.to_survey().to_csv())
-    :show(file, village) => ask(file, atlas => reports.answers(atlas, village))
+    :show(file, village) => ask(file, atlas => reports.village_answers(atlas, village))
     :chain(file) => ask(file, atlas => reports.village_order(atlas))
+    :questions(file) => ask(file, atlas => reports.questions(atlas))
+    :where(file, question, form) => ask(file, atlas => reports.where_used(atlas, question, form))
   }
 }
 

@@ -49,6 +49,24 @@ test "build chains the villages, and says how many runs that saved" with scenari
   })
 }
 
+test "where lists a form's villages, including those that have another too" with scenarios {
+  with_index(() => {
+    expect run_command("where line apple Bütschgi")
+      == printed(["Bütschgi: 2 villages", "  Cham, Dorf"])
+    expect run_command("where line snow")
+      == printed(["schneie: 1 village", "  Au", "schniie: 1 village", "  Dorf"])
+    expect run_command("where line apple Ürbsi")
+      == refused("no village says \"Ürbsi\" for \"apple\"")
+    expect run_command("where line pear") == refused("there's no question \"pear\"")
+    expect run_command("questions line") == printed([
+      "question  runs  forms",
+      "apple        3  Bütschgi, Gröibschi, Bätzi",
+      "onion        2  Bölle, Zibele",
+      "snow         4  schneie, schniie",
+    ])
+  })
+}
+
 test "a build that's refused changes no file" with scenarios {
   with_index(() => {
     scenarios.write_file("short.csv", "village,latitude,longitude,apple\nAu,47,8\n")

@@ -1,9 +1,12 @@
 // What each command prints.
 import csv
+import printf
 import unicode
+import ./answers
 import ./chain { Chain }
-import ./index { Index }
+import ./index { Index, Question }
 import ./survey { Survey }
+import ./usage { Usage }
 
 // The user named something that the index doesn't have.
 pub data Unknown { message: Text }
@@ -28,11 +31,48 @@ pub fn village_order(atlas: Index) -> Text {
   unicode.format_table(lines, [:right])
 }
 
-pub fn answers(atlas: Index, village: Str) -> Text {
+pub fn village_answers(atlas: Index, village: Str) -> Text {
   row = atlas.villages.find_where(each => each.name == village)
     else fail Unknown { message: "there's no village \"{village}\"" }
   var writer = csv.Writer.for_programs(',', line_ending: :lf)
   writer.write_row(["question", "answer"])
   for at, answer in atlas.answers_of(row) { writer.write_row([atlas.questions[at].name, answer]) }
   writer.take_text()
+}
+
+pub fn questions(atlas: Index) -> Text {
+  var lines: List<List<Text>> = [["question", "runs", "forms"]]
+  for question in atlas.questions {
+    forms = usage.of_question(atlas, question).map(used => used.form)
+    lines.push([question.name, "{atlas.runs_of(question).size}", forms.join(", ")])
+  }
+
+  unicode.format_table(lines, [:left, :right])
+}
+
+pub fn find_question(atlas: Index, name: Str) -> read Question {
+  atlas.questions.first_where(question => question.name == name)
+    else fail Unknown { message: "there's no question \"{name}\"" }
+}
+
+// Without a form, it lists them all.
+pub fn where_used(atlas: Index, question: Str, form: Str?) -> Text {
+  usages = usage.of_question(atlas, find_question(atlas, question))
+  if usages.is_empty() and form is none { return "No village answered that question.\n" }
+  wanted = form else return usages.map(used => usage_lines(atlas, used)).join("")
+  used = usages.first_where(each => each.form == answers.normalize(wanted))
+    else fail Unknown { message: "no village says \"{wanted}\" for \"{question}\"" }
+  usage_lines(atlas, used)
+}
+
+// A heading, and then a line for each stretch of the chain.
+fn usage_lines(atlas: Index, used: Usage) -> Text {
+  var lines = "{printf.replace_control_chars(used.form)}: "
+  lines.add("{used.village_count().with_noun("village", "villages")}\n")
+  for stretch in used.stretches {
+    names = atlas.chain[stretch.start..stretch.end].map(row => atlas.villages[row].name)
+    lines.add("  {printf.replace_control_chars(names.join(", "))}\n")
+  }
+
+  lines
 }
