@@ -17,3 +17,34 @@ pub fn forms_in(cell: Str) -> List<Text> {
 pub fn normalize(form: Str) -> Text { unicode.nfc(unicode.trim(form)) }
 
 pub fn is_answered(cell: Str) -> Bool { not forms_in(cell).is_empty() }
+
+pub type Verdict = agree | differ | neither
+
+// Compares the forms of two answers to one question.
+pub fn compare(a: [Text], b: [Text]) -> Verdict {
+  if a.is_empty() or b.is_empty() { return :neither }
+  if a.any(form => b.has(form)) { :agree } else { :differ }
+}
+
+// The verdicts on two speakers, over many questions.
+pub data Tally { agreed: Int = 0, differed: Int = 0 }
+
+pub fn Tally.compared(self) -> Int { @agreed + @differed }
+
+pub fn Tally.count(edit self, verdict: Verdict, times: Int = 1) {
+  match verdict {
+    :agree => @agreed += times
+    :differ => @differed += times
+    :neither => {}
+  }
+}
+
+pub fn Tally.add(edit self, other: Tally) {
+  @agreed += other.agreed
+  @differed += other.differed
+}
+
+// Whether the share of agreements is higher, or is the same and comes from more of them.
+pub fn Tally.agrees_more(self, other: Tally) -> Bool {
+  (@agreed * other.differed, @agreed) > (other.agreed * @differed, other.agreed)
+}

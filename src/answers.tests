@@ -4,3 +4,16 @@ test "a cell has any number of forms" {
   expect forms_in("Ba\u{308}tzi\u{a0}|") == ["Bätzi"]
   expect not is_answered(each("", " ", "|", " | "))
 }
+
+test "answers agree if they share a form" {
+  expect compare(["a", "b"], ["c", "b"]) == :agree
+  expect compare(["a", "b"], ["c"]) == :differ
+  expect compare([], ["a"]) == :neither and compare(["a"], []) == :neither
+  expect compare([], []) == :neither
+}
+
+test "a higher share wins, and then more agreements" {
+  expect Tally { agreed: 2 }.agrees_more(Tally { agreed: 99, differed: 1 })
+  expect Tally { agreed: 4, differed: 2 }.agrees_more(Tally { agreed: 2, differed: 1 })
+  expect not Tally { differed: 9 }.agrees_more(Tally { differed: 1 })
+}

@@ -5,6 +5,7 @@ import system
 import ./chain
 import ./distances { Distances }
 import ./index { Index, Unreadable }
+import ./placing
 import ./reports { Unknown }
 import ./survey { Mistake }
 
@@ -16,12 +17,22 @@ type Command =
   | chain(index: cli.File)  // list the villages in the chain's order
   | questions(index: cli.File)  // list the questions, with their forms and runs
   | where(index: cli.File, question: Text, form: Text?)  // list where a form is used, or each form
+  | place(index: cli.File, answers: cli.FileOrDash, Ranking)  // find a visitor's home
 
 data Build {
   out: cli.File,  // the index to write
 }
 
+data Ranking {
+  top: Positive = 10,  // how many to list
+  // leave out those with fewer than N questions that both sides answered
+  min_compared: Positive = 1,
+}
+
+type Positive = Int where it >= 1
+
 Command is cli.Cli
+Ranking is cli.Cli
 Build is cli.Cli { out as "-o --out INDEX" }
 
 // Something that's wrong with the files or names that the user gave.
@@ -49,8 +60,25 @@ fn build(file: cli.File, out: cli.File) -> Text {
   reports.built(given, arranged, encoded.size)
 }
 
+fn place(atlas: Index, visitor: cli.FileOrDash, ranking: Ranking) -> Text {
+  name = visitor.file()?.text() else "standard input"
+  contents = io.reader_or_stdin(visitor.path()).read_all()
+  replies = read_text(name, contents, text => placing.parse_replies(atlas, text))
+  for reply in replies {
+    for form in placing.unheard_forms(atlas, reply) {
+      warning = reports.unheard(form, atlas.questions[reply.question].name)
+      Log.line("dialectmap: warning: {system.unquoted_line(warning)}")
+    }
+  }
+
+  reports.homes(atlas, placing.rank(atlas, replies, ranking.min_compared).first_items(ranking.top))
+}
+
 // Runs are unpacked as they're needed, so `query` can find damage too.
-fn ask(file: cli.File, query: fn(Index) -> Text fails Unreadable | Unknown) -> Text {
+fn ask(
+  file: cli.File,
+  query: fn(Index) -> Text fails Unreadable | Unknown | Refusal | io.Error,
+) -> Text {
   query(index.decode(io.read(file.path()))) catch Unreadable(reason) {
     fail Refusal { message: "{file.text()} {reason.message}" }
   }
@@ -65,6 +93,7 @@ fn run(command: Command) -> Text {
     :chain(file) => ask(file, atlas => reports.village_order(atlas))
     :questions(file) => ask(file, atlas => reports.questions(atlas))
     :where(file, question, form) => ask(file, atlas => reports.where_used(atlas, question, form))
+    :place(file, visitor, ranking) => ask(file, atlas => place(atlas, visitor, ranking))
   }
 }
 

@@ -67,6 +67,36 @@ test "where lists a form's villages, including those that have another too" with
   })
 }
 
+test "place ranks the villages, and a gap neither helps nor hurts" with scenarios {
+  with_index(() => {
+    visitor = "question,answer\napple,Bätzi\nonion,Bölle\nsnow,schniie\n"
+    expect run_command("place line -", input: visitor) == printed([
+      "village   alike  agree  differ",
+      "Cham     100.0%      2       0",
+      "Dorf      66.6%      2       1",
+      "Au         0.0%      0       3",
+      "Bach       0.0%      0       2",
+    ])
+    expect run_command("place line - --top 1 --min-compared 3", input: visitor)
+      == printed(["village  alike  agree  differ", "Dorf     66.6%      2       1"])
+    expect run_command("place line -", input: "question,answer\nsnow,\n")
+      == printed(["No village answered enough of the same questions."])
+  })
+}
+
+test "place warns of a form that nobody uses, and refuses an unknown question" with scenarios {
+  with_index(() => {
+    expect run_command("place line - --top 1", input: "question,answer\nsnow,schnee\n")
+      == CommandResult {
+        stdout: "village  alike  agree  differ\nAu        0.0%      0       1\n",
+        stderr: "dialectmap: warning: no village says \"schnee\" for \"snow\"\n",
+      }
+
+    expect run_command("place line -", input: "question,answer\npear,Bire\n")
+      == refused("standard input, line 2: there's no question \"pear\"")
+  })
+}
+
 test "a build that's refused changes no file" with scenarios {
   with_index(() => {
     scenarios.write_file("short.csv", "village,latitude,longitude,apple\nAu,47,8\n")

@@ -5,6 +5,7 @@ import unicode
 import ./answers
 import ./chain { Chain }
 import ./index { Index, Question }
+import ./placing { Match }
 import ./survey { Survey }
 import ./usage { Usage }
 
@@ -61,7 +62,7 @@ pub fn where_used(atlas: Index, question: Str, form: Str?) -> Text {
   if usages.is_empty() and form is none { return "No village answered that question.\n" }
   wanted = form else return usages.map(used => usage_lines(atlas, used)).join("")
   used = usages.first_where(each => each.form == answers.normalize(wanted))
-    else fail Unknown { message: "no village says \"{wanted}\" for \"{question}\"" }
+    else fail Unknown { message: unheard(wanted, question) }
   usage_lines(atlas, used)
 }
 
@@ -75,4 +76,24 @@ fn usage_lines(atlas: Index, used: Usage) -> Text {
   }
 
   lines
+}
+
+pub fn unheard(form: Str, question: Str) -> Text { "no village says \"{form}\" for \"{question}\"" }
+
+pub fn homes(atlas: Index, matches: [Match]) -> Text {
+  if matches.is_empty() { return "No village answered enough of the same questions.\n" }
+  var lines: List<List<Text>> = [["village", "alike", "agree", "differ"]]
+  for each in matches {
+    tally = each.tally
+    share = percent(tally.agreed, tally.compared())
+    lines.push([atlas.villages[each.row].name, share, "{tally.agreed}", "{tally.differed}"])
+  }
+
+  unicode.format_table(lines, [:left, :right, :right, :right])
+}
+
+// It rounds down, so that 100% means every question.
+fn percent(count: Int, total: Int) -> Text {
+  tenths = 1000 * count / total
+  "{tenths / 10}.{tenths % 10}%"
 }

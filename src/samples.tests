@@ -1,5 +1,6 @@
 // Generated surveys, for the tests of several modules.
 import random
+import ./answers { Tally }
 import ./survey { Survey }
 
 // There are few kinds of cell, so that runs and agreements are common.
@@ -34,4 +35,23 @@ pub fn shuffled_rows(seed: u32, count: Size) -> List<Size> {
 pub fn cell(survey: Survey, row: Int, question: Int) -> Text {
   column = survey.columns[question]
   column.answers[column.cells[row]]
+}
+
+// Compares two speakers' cells by the spec's words. It relies on each form being one letter.
+pub fn plain_tally(first: [Text], second: [Text]) -> Tally {
+  var tally = Tally {}
+  for at in 0..first.size {
+    if first[at].is_blank() or second[at].is_blank() { continue }
+    if ["a", "b", "c", "d"].any(form => first[at].contains(form) and second[at].contains(form)) {
+      tally.agreed += 1
+    } else {
+      tally.differed += 1
+    }
+  }
+
+  tally
+}
+
+pub fn cells_of(survey: Survey, row: Int) -> List<Text> {
+  List.filled_by(survey.columns.size, question => cell(survey, row, question))
 }
