@@ -1,0 +1,159 @@
+// Divides the map among the villages, and finds which are neighbors.
+//
+// Each point belongs to the nearest village, if that's within `reach`, and two villages are
+// neighbors if their land shares a wall. Without a reach, villages at the map's edge would be
+// neighbors across any distance.
+import parallel
+import ./survey { Village }
+
+const km_per_degree = 111.195
+
+// Coordinates are rounded to about a centimeter, so that two sites are never too close to divide.
+const steps_per_degree = 10_000_000.0
+
+// Any share over a half lets two villages meet across the widest gap.
+const reach_per_gap = 2.0 / 3.0
+
+// Where four villages meet at a corner, rounding can leave a wall that's shorter than this share of
+// the reach between two that are opposite.
+const shortest_wall = 1e-9
+
+// Kilometers east and north.
+pub data Point { x: F64, y: F64 }
+
+// A site, the villages that stand on it, and the outline of the land that's nearest to it. The
+// outline stops at a square around the site, and not at the reach.
+pub data Plot { site: Point, rows: List<Size>, outline: List<Corner> }
+
+// `across` is the plot that's beyond the side from this corner to the next.
+pub data Corner { point: Point, across: Size? }
+
+// Two villages on the same site are neighbors with no wall.
+pub data Border { a: Size, b: Size, km: F64, wall: (Point, Point)? } where a < b
+
+pub data Land { reach: F64, plots: List<Plot> }
+
+fn Point.minus(self, other: Point) -> Point { Point { x: @x - other.x, y: @y - other.y } }
+fn Point.dot(self, other: Point) -> F64 { @x * other.x + @y * other.y }
+fn Point.distance_squared(self, other: Point) -> F64 { @minus(other).dot(@minus(other)) }
+fn Point.distance(self, other: Point) -> F64 { @distance_squared(other).sqrt() }
+
+fn Point.toward(self, other: Point, share: F64) -> Point {
+  Point { x: @x + (other.x - @x) * share, y: @y + (other.y - @y) * share }
+}
+
+pub fn Land.new(villages: [Village]) -> Land {
+  require villages.size > 0
+
+  var rows_at = Map<(Int, Int), List<Size>>()
+  for row, village in villages {
+    rows_at.get_or_insert((to_steps(village.latitude), to_steps(village.longitude)), []).push(row)
+  }
+
+  sites = project(rows_at.keys())
+  rows = rows_at.values()
+  reach = if sites.size == 1 { 1.0 } else { reach_per_gap * widest_gap(sites) }
+  plots = parallel.filled_by(sites.size, at => {
+    Plot { site: sites[at], rows: rows[at], outline: outline_of(sites[at], sites, reach) }
+  })
+
+  Land { reach, plots }
+}
+
+fn to_steps(text: Str) -> Int {
+  degrees = text.to_float() else panic("a village's coordinates are numbers")
+  (degrees * steps_per_degree).round().to_int() else panic("a village's coordinates are in range")
+}
+
+// Treats the region as flat, with a degree of longitude as long as it is at the mean latitude.
+fn project(places: [(Int, Int)]) -> List<Point> {
+  mean_latitude = F64(places.sum(place => place.0)) / F64(places.size) / steps_per_degree
+  north_step = km_per_degree / steps_per_degree
+  east_step = north_step * mean_latitude.to_radians().cos()
+  (south, west) = places[0]
+  places.map(place => Point {
+    x: F64(place.1 - west) * east_step,
+    y: F64(place.0 - south) * north_step,
+  })
+}
+
+// The longest hop that's needed to get from any site to any other, by Prim's algorithm.
+fn widest_gap(sites: [Point]) -> F64 {
+  var waiting = sites[1..].map(site => (site, site.distance_squared(sites[0]))), widest = 0.0
+  while waiting.find_min_by(each => each.1) is some(nearest) {
+    (joined, gap) = waiting.swap_remove(nearest)
+    widest = max(widest, gap)
+    for edit each in waiting { each.1 = min(each.1, each.0.distance_squared(joined)) }
+  }
+
+  widest.sqrt()
+}
+
+// Starts with a square, and cuts off whatever is nearer to another site.
+fn outline_of(site: Point, sites: [Point], reach: F64) -> List<Corner> {
+  var outline = [(-reach, -reach), (reach, -reach), (reach, reach), (-reach, reach)].map(
+    ((x, y)) => {
+      Corner { point: Point { x: site.x + x, y: site.y + y }, across: none }
+    }
+  )
+
+  for number, other in sites {
+    if outline.any(corner => overshoot(corner.point, site, other) > 0.0) {
+      outline = cut(outline, site, other, number)
+    }
+  }
+
+  outline
+}
+
+// This is positive if the point is nearer to `other` than to `site`, and linear in the point.
+fn overshoot(point: Point, site: Point, other: Point) -> F64 {
+  point.minus(site.toward(other, 0.5)).dot(other.minus(site))
+}
+
+fn cut(outline: [Corner], site: Point, other: Point, other_plot: Size) -> List<Corner> {
+  var kept = List<Corner>()
+  for at, corner in outline {
+    next = outline[(at + 1) % outline.size].point
+    here = overshoot(corner.point, site, other)
+    there = overshoot(next, site, other)
+    if here <= 0.0 { kept.push(corner) }
+    if (here <= 0.0) != (there <= 0.0) {
+      point = corner.point.toward(next, here / (here - there))
+      kept.push(Corner { point, across: if here <= 0.0 { other_plot } else { corner.across } })
+    }
+  }
+
+  kept
+}
+
+// Lists each pair of neighbors once, in the order of their rows.
+pub fn Land.borders(self) -> List<Border> {
+  var borders = List<Border>()
+  for number, plot in @plots {
+    for at, b in plot.rows {
+      for a in plot.rows[..at] { borders.push(Border { a, b, km: 0.0, wall: none }) }
+    }
+
+    for at, corner in plot.outline {
+      across = corner.across else continue
+      wall = (corner.point, plot.outline[(at + 1) % plot.outline.size].point)
+      if across < number or not is_real_wall(wall.0, wall.1, plot.site, @reach) { continue }
+      km = plot.site.distance(@plots[across].site)
+      for a in plot.rows {
+        for b in @plots[across].rows {
+          borders.push(Border { a: min(a, b), b: max(a, b), km, wall })
+        }
+      }
+    }
+  }
+
+  borders.sort_by(border => (border.a, border.b))
+  borders
+}
+
+fn is_real_wall(from: Point, to: Point, site: Point, reach: F64) -> Bool {
+  if from.distance(to) <= shortest_wall * reach { return false }
+  share = site.minus(from).dot(to.minus(from)) / from.distance_squared(to)
+  from.toward(to, share.clamp(0.0, 1.0)).distance(site) < reach
+}
