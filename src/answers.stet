@@ -48,3 +48,8 @@ pub fn Tally.add(edit self, other: Tally) {
 pub fn Tally.agrees_more(self, other: Tally) -> Bool {
   (@agreed * other.differed, @agreed) > (other.agreed * @differed, other.agreed)
 }
+
+// The same, for disagreements.
+pub fn Tally.differs_more(self, other: Tally) -> Bool {
+  (@differed * other.agreed, @differed) > (other.differed * @agreed, other.differed)
+}

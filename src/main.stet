@@ -2,9 +2,11 @@
 import cli
 import io
 import system
+import ./boundaries
 import ./chain
 import ./distances { Distances }
 import ./index { Index, Unreadable }
+import ./land { Land }
 import ./placing
 import ./reports { Unknown }
 import ./survey { Mistake }
@@ -17,6 +19,7 @@ type Command =
   | chain(index: cli.File)  // list the villages in the chain's order
   | questions(index: cli.File)  // list the questions, with their forms and runs
   | where(index: cli.File, question: Text, form: Text?)  // list where a form is used, or each form
+  | boundaries(index: cli.File, Ranking)  // list the neighbors that differ most
   | place(index: cli.File, answers: cli.FileOrDash, Ranking)  // find a visitor's home
 
 data Build {
@@ -60,6 +63,11 @@ fn build(file: cli.File, out: cli.File) -> Text {
   reports.built(given, arranged, encoded.size)
 }
 
+fn list_boundaries(atlas: Index, ranking: Ranking) -> Text {
+  all = boundaries.measure(atlas, Land(atlas.villages).borders(), atlas.questions)
+  reports.sharpest(atlas, boundaries.rank(all, ranking.min_compared).first_items(ranking.top))
+}
+
 fn place(atlas: Index, visitor: cli.FileOrDash, ranking: Ranking) -> Text {
   name = visitor.file()?.text() else "standard input"
   contents = io.reader_or_stdin(visitor.path()).read_all()
@@ -93,6 +101,7 @@ fn run(command: Command) -> Text {
     :chain(file) => ask(file, atlas => reports.village_order(atlas))
     :questions(file) => ask(file, atlas => reports.questions(atlas))
     :where(file, question, form) => ask(file, atlas => reports.where_used(atlas, question, form))
+    :boundaries(file, ranking) => ask(file, atlas => list_boundaries(atlas, ranking))
     :place(file, visitor, ranking) => ask(file, atlas => place(atlas, visitor, ranking))
   }
 }

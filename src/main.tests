@@ -67,6 +67,19 @@ test "where lists a form's villages, including those that have another too" with
   })
 }
 
+test "boundaries lists neighbors on the map, by how much they differ" with scenarios {
+  with_index(() => {
+    expect run_command("boundaries line") == printed([
+      "village  neighbor   km  unlike  differ  agree",
+      "Cham     Bach      7.6  100.0%       2      0",
+      "Cham     Dorf      7.6    0.0%       0      2",
+      "Au       Bach      7.6    0.0%       0      2",
+    ])
+    expect run_command("boundaries line --min-compared 3")
+      == printed(["No neighbors answered enough of the same questions."])
+  })
+}
+
 test "place ranks the villages, and a gap neither helps nor hurts" with scenarios {
   with_index(() => {
     visitor = "question,answer\napple,Bätzi\nonion,Bölle\nsnow,schniie\n"

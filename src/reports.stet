@@ -3,6 +3,7 @@ import csv
 import printf
 import unicode
 import ./answers
+import ./boundaries { Boundary }
 import ./chain { Chain }
 import ./index { Index, Question }
 import ./placing { Match }
@@ -79,6 +80,27 @@ fn usage_lines(atlas: Index, used: Usage) -> Text {
 }
 
 pub fn unheard(form: Str, question: Str) -> Text { "no village says \"{form}\" for \"{question}\"" }
+
+pub fn sharpest(atlas: Index, ranked: [Boundary]) -> Text {
+  if ranked.is_empty() {
+    return "No neighbors answered enough of the same questions.\n"
+  }
+
+  var lines: List<List<Text>> = [["village", "neighbor", "km", "unlike", "differ", "agree"]]
+  for each in ranked {
+    tally = each.tally
+    lines.push([
+      atlas.villages[each.border.a].name,
+      atlas.villages[each.border.b].name,
+      each.border.km.to_fixed(1),
+      percent(tally.differed, tally.compared()),
+      "{tally.differed}",
+      "{tally.agreed}",
+    ])
+  }
+
+  unicode.format_table(lines, [:left, :left, :right, :right, :right, :right])
+}
 
 pub fn homes(atlas: Index, matches: [Match]) -> Text {
   if matches.is_empty() { return "No village answered enough of the same questions.\n" }

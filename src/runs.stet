@@ -57,3 +57,27 @@ pub fn expand(runs: [Run]) -> List<AnswerId> {
   for run in runs { cells.grow_by(run.end - run.start, run.answer) }
   cells
 }
+
+// Finds the run at any position in constant time, by counting the runs that start at or before it.
+pub type Finder { blocks: List<Block> }
+
+// For 64 positions, a bit wherever a run starts, and how many runs start in earlier blocks.
+data Block { starts: u64 = 0, earlier: Int = 0 }
+
+pub fn Finder.new(runs: [Run]) -> Finder {
+  require runs.size > 0
+
+  var blocks = List.filled(runs[runs.size - 1].end.ceil_div(64), Block {})
+  for run in runs { blocks[run.start / 64].starts |= u64(1) << (run.start % 64) }
+  for at in 1..blocks.size {
+    blocks[at].earlier = blocks[at - 1].earlier + blocks[at - 1].starts.count_ones()
+  }
+
+  Finder { blocks }
+}
+
+// Returns the number of the run that covers this position.
+pub inline fn Finder.run_at(self, position: Size) -> Int {
+  block = @blocks[position / 64]
+  block.earlier + (block.starts <<% (63 - position % 64)).count_ones() - 1
+}

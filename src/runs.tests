@@ -32,3 +32,10 @@ test "any bytes are refused or cover the villages" (packed: List<u8>, village_co
   runs = unpack(packed, 100, village_count) else return
   expect expand(runs).size == village_count
 }
+
+test "the finder knows each position's run, across its blocks" (first: u8, others: List<u8>) {
+  var cells = List<AnswerId>()
+  for at, extra in [first] + others { cells.grow_by(Int(extra) + 1, u32(at)) }
+  finder = Finder(find(cells))
+  for position, run_number in cells { expect finder.run_at(position) == run_number }
+}
