@@ -5,6 +5,7 @@ import system
 import ./boundaries
 import ./chain
 import ./distances { Distances }
+import ./drawing
 import ./index { Index, Unreadable }
 import ./land { Land }
 import ./placing
@@ -20,10 +21,15 @@ type Command =
   | questions(index: cli.File)  // list the questions, with their forms and runs
   | where(index: cli.File, question: Text, form: Text?)  // list where a form is used, or each form
   | boundaries(index: cli.File, Ranking)  // list the neighbors that differ most
+  | draw(index: cli.File, Draw)  // print a map of the boundaries, as SVG
   | place(index: cli.File, answers: cli.FileOrDash, Ranking)  // find a visitor's home
 
 data Build {
   out: cli.File,  // the index to write
+}
+
+data Draw {
+  question: Text?,  // map the forms of just this question
 }
 
 data Ranking {
@@ -35,6 +41,7 @@ data Ranking {
 type Positive = Int where it >= 1
 
 Command is cli.Cli
+Draw is cli.Cli { question as "-q --question NAME" }
 Ranking is cli.Cli
 Build is cli.Cli { out as "-o --out INDEX" }
 
@@ -66,6 +73,11 @@ fn build(file: cli.File, out: cli.File) -> Text {
 fn list_boundaries(atlas: Index, ranking: Ranking) -> Text {
   all = boundaries.measure(atlas, Land(atlas.villages).borders(), atlas.questions)
   reports.sharpest(atlas, boundaries.rank(all, ranking.min_compared).first_items(ranking.top))
+}
+
+fn draw(atlas: Index, question: Text?) -> Text {
+  name = question else return drawing.map(atlas, none)
+  drawing.map(atlas, reports.find_question(atlas, name))
 }
 
 fn place(atlas: Index, visitor: cli.FileOrDash, ranking: Ranking) -> Text {
@@ -102,6 +114,7 @@ fn run(command: Command) -> Text {
     :questions(file) => ask(file, atlas => reports.questions(atlas))
     :where(file, question, form) => ask(file, atlas => reports.where_used(atlas, question, form))
     :boundaries(file, ranking) => ask(file, atlas => list_boundaries(atlas, ranking))
+    :draw(file, options) => ask(file, atlas => draw(atlas, options.question))
     :place(file, visitor, ranking) => ask(file, atlas => place(atlas, visitor, ranking))
   }
 }

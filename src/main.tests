@@ -80,6 +80,14 @@ test "boundaries lists neighbors on the map, by how much they differ" with scena
   })
 }
 
+test "draw prints a map" with scenarios {
+  with_index(() => {
+    expect run_command("draw line").stdout.count("<line") == 1
+    expect run_command("draw line -q onion").stdout.contains("Zibele (2)")
+    expect run_command("draw line -q pear") == refused("there's no question \"pear\"")
+  })
+}
+
 test "place ranks the villages, and a gap neither helps nor hurts" with scenarios {
   with_index(() => {
     visitor = "question,answer\napple,Bätzi\nonion,Bölle\nsnow,schniie\n"
