@@ -1,0 +1,99 @@
+#!/usr/bin/env python3
+"""Runs each command of the built program on an atlas of the spec's size, and checks the answers
+against plain counting in the survey."""
+import os
+import random
+import subprocess
+import time
+from itertools import groupby
+from xml.etree import ElementTree
+
+VILLAGES, QUESTIONS = 900, 4000
+rng = random.Random(1)
+names = [f"v{row}" for row in range(VILLAGES)]
+sites = [(rng.uniform(46, 47.7), rng.uniform(7, 10)) for _ in names]
+
+
+def make_column():
+    """Each form has a region. Some villages have two forms, a stray form or none."""
+    centers = rng.sample(sites, rng.randint(2, 6))
+    forms = [f"Förm{number}" for number in range(len(centers))]
+    column = []
+    for north, east in sites:
+        _, form = min(((north - y) ** 2 + (east - x) ** 2, f) for (y, x), f in zip(centers, forms))
+        luck = rng.random()
+        if luck < 0.05:
+            form = ""
+        elif luck < 0.10:
+            form += "|" + rng.choice(forms)
+        elif luck < 0.12:
+            form = rng.choice(forms)
+        column.append(form)
+    return column
+
+
+def run(*arguments, stdin=""):
+    start = time.monotonic()
+    done = subprocess.run(
+        [os.environ["PROGRAM"], *arguments], input=stdin, capture_output=True, encoding="utf-8"
+    )
+    assert (done.returncode, done.stderr) == (0, ""), done.stderr
+    print(f"{arguments[0]}: {time.monotonic() - start:.3f} s")
+    return done.stdout
+
+
+def table(text):
+    return [line.split() for line in text.splitlines()]
+
+
+def count_runs(order):
+    return sum(len(list(groupby(column[row] for row in order))) for column in columns)
+
+
+def tally(first, second):
+    """Returns the agreements and the disagreements."""
+    verdicts = [
+        a == b or bool(set(a.split("|")) & set(b.split("|")))
+        for a, b in zip(first, second)
+        if a and b
+    ]
+    return verdicts.count(True), verdicts.count(False)
+
+
+columns = [make_column() for _ in range(QUESTIONS)]
+cells = dict(zip(names, zip(*columns)))
+survey = "village,latitude,longitude," + ",".join(f"q{q}" for q in range(QUESTIONS)) + "\n"
+for name, (north, east) in zip(names, sites):
+    survey += f"{name},{north:.4f},{east:.4f},{','.join(cells[name])}\n"
+with open("survey.csv", "w", encoding="utf-8") as file:
+    file.write(survey)
+
+stages = table(run("build", "survey.csv", "-o", "atlas"))[:3]
+before, linked, after = (int(line[-1].replace(",", "")) for line in stages)
+chain = [int(name[1:]) for _, name in table(run("chain", "atlas"))]
+assert sorted(chain) == list(range(VILLAGES))
+assert before == count_runs(range(VILLAGES)) and after == count_runs(chain)
+assert after < linked < before / 2
+assert sum(int(line[1]) for line in table(run("questions", "atlas"))[1:]) == after
+assert run("export", "atlas") == survey
+
+listed = run("where", "atlas", "q7", "Förm1").replace(",", "").split()[3:]
+assert listed == [names[row] for row in chain if "Förm1" in columns[7][row].split("|")]
+
+visitor = run("show", "atlas", "v7")
+assert visitor.splitlines()[1:] == [f"q{q},{cell}" for q, cell in enumerate(cells["v7"])]
+tallies = [(name, *tally(cells["v7"], cells[name])) for name in names]
+tallies.sort(key=lambda each: (each[2] / (each[1] + each[2]), -each[1]))
+homes = table(run("place", "atlas", "-", "--top", str(VILLAGES), stdin=visitor))[1:]
+assert [(name, int(agree), int(differ)) for name, _, agree, differ in homes] == tallies
+
+boundaries = table(run("boundaries", "atlas", "--top", "100000"))[1:]
+assert 2 * VILLAGES < len(boundaries) < 3 * VILLAGES
+for a, b, _, _, differ, agree in boundaries:
+    assert (int(agree), int(differ)) == tally(cells[a], cells[b])
+shares = [int(differ) / (int(differ) + int(agree)) for *_, differ, agree in boundaries]
+assert shares == sorted(shares, reverse=True)
+
+for options in [[], ["--question", "q7"]]:
+    drawn = ElementTree.fromstring(run("draw", "atlas", *options))
+    assert len(drawn.findall(".//{*}polygon")) == VILLAGES and drawn.findall(".//{*}line")
