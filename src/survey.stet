@@ -46,8 +46,7 @@ pub fn parse(text: Str) -> Survey fails Mistake {
   check_questions(questions, reader.line)
 
   var villages = List<Village>(), names = Set<Text>()
-  var ids = List.filled(questions.size, Map<Text, AnswerId>())
-  var cells = List.filled(questions.size, List<AnswerId>())
+  var drafts = List.filled(questions.size, Draft {}), batch = Batch {}
   while reader.next() catch e { fail Mistake.of(e) } {
     village = parse_village(reader.row, questions.size, reader.line)
     if names.has(village.name) {
@@ -56,21 +55,53 @@ pub fn parse(text: Str) -> Survey fails Mistake {
 
     names.add(village.name)
     villages.push(village)
-    for question, cell in reader.row[village_headings.size..] {
-      next_id = u32(ids[question].size)
-      cells[question].push(ids[question].get_or_insert(cell, next_id))
-    }
+    batch.add_row(reader.row[village_headings.size..])
+    if batch.row_count == batch_rows { batch.move_to(edit drafts) }
   }
 
+  batch.move_to(edit drafts)
   if villages.is_empty() {
     fail Mistake { line: 1, message: "the survey has no villages" }
   }
 
   columns = List.filled_by(questions.size, at => {
-    Column { question: questions[at], answers: ids[at].keys(), cells: cells[at] }
+    Column { question: questions[at], answers: drafts[at].ids.keys(), cells: drafts[at].cells }
   })
 
   Survey { villages, columns }
+}
+
+// A column that's being read.
+type Draft { ids: Map<Text, AnswerId> = Map(), cells: List<AnswerId> = [] }
+
+// The cells of some rows, end to end. Numbering one row at a time would miss the cache at every
+// question's map, so a batch is numbered a column at a time.
+type Batch { text: Text = "", starts: List<Size> = [0], row_count: Size = 0 }
+
+const batch_rows = 64
+
+fn Batch.add_row(edit self, cells: [Text]) {
+  for cell in cells {
+    @text.add(cell)
+    @starts.push(@text.size)
+  }
+
+  @row_count += 1
+}
+
+fn Batch.move_to(edit self, edit drafts: [Draft]) {
+  width = drafts.size
+  drafts.parallel_each((question, edit draft) => {
+    for row in 0..@row_count {
+      at = row * width + question
+      next_id = u32(draft.ids.size)
+      draft.cells.push(draft.ids.get_or_insert(@text[@starts[at]..@starts[at + 1]], next_id))
+    }
+  })
+
+  @text.clear()
+  @starts.truncate(1)
+  @row_count = 0
 }
 
 fn check_questions(questions: [Text], line: Int) {

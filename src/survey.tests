@@ -22,6 +22,12 @@ test "any cells read back" (rows: List<(Text, Text)>) {
   if not rows.is_empty() { expect parse(text).to_csv() == text }
 }
 
+test "rows read back across the edges of a batch" {
+  var text = copy header
+  for row in 0..each(63, 64, 65, 128, 130) { text.add("v{row},47,8,ä{row % 3},ö{row}\n") }
+  expect parse(text).to_csv() == text
+}
+
 fn mistake_in(text: Str) -> Text {
   _ = parse(text) catch e { return "{e.line}: {e.message}" }
   "none"
