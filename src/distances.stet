@@ -10,6 +10,9 @@ import ./survey { Column, Survey }
 const plane_words = 4
 const block_size = 64 * plane_words
 
+// Slicing this many villages together uses whole cache lines of each column.
+const rows_at_once = 32
+
 // One bit for each question of a block.
 type Plane = [u64; plane_words]
 
@@ -29,8 +32,12 @@ pub fn Distances.new(survey: Survey) -> Distances {
   most_answers = survey.columns.map(column => column.answers.size).max() else 1
   depth = u64(most_answers - 1).bit_width()
   answered = parallel.map(survey.columns, column => column.answers.map(answers.is_answered))
-  planes =
-    parallel.filled_by(survey.villages.size, row => slice(survey.columns, answered, row, depth))
+  plane_count = survey.columns.size.ceil_div(block_size) * (depth + 1)
+  var planes = List.filled(survey.villages.size, List.filled(plane_count, [u64(0); plane_words]))
+  planes.parallel_chunks(rows_at_once, (first_row, edit rows) => {
+    slice(survey.columns, answered, depth, first_row, edit rows)
+  })
+
   pairs = parallel.filled_by(planes.size, row => compare_all(planes[row], planes[..row + 1], depth))
   Distances { question_count: survey.columns.size, pairs }
 }
@@ -39,20 +46,25 @@ pub fn Distances.village_count(self) -> Size { @pairs.size }
 
 pub fn Distances.between(self, a: Size, b: Size) -> Pair { @pairs[max(a, b)][min(a, b)] }
 
-// Returns one village's planes. For each block of questions, one plane says which are answered, and
-// then `depth` planes hold the answers' numbers.
-fn slice(columns: [Column], answered: [List<Bool>], row: Size, depth: Size) -> List<Plane> {
-  var planes = List.filled(columns.size.ceil_div(block_size) * (depth + 1), [u64(0); plane_words])
+// Fills in the planes of some consecutive villages. For each block of questions, one plane says
+// which are answered, and then `depth` planes hold the answers' numbers.
+fn slice(
+  columns: [Column],
+  answered: [List<Bool>],
+  depth: Size,
+  first_row: Size,
+  edit rows: [List<Plane>],
+) {
   for question, column in columns {
-    answer = column.cells[row]
     first = question / block_size * (depth + 1)
     word = question / 64 % plane_words
     bit = question % 64
-    planes[first][word] |= u64(Int(answered[question][answer])) << bit
-    for k in 0..depth { planes[first + 1 + k][word] |= (u64(answer) >> k & 1) << bit }
+    for at, answer in column.cells[first_row..first_row + rows.size] {
+      edit planes = rows[at]
+      planes[first][word] |= u64(Int(answered[question][answer])) << bit
+      for k in 0..depth { planes[first + 1 + k][word] |= (u64(answer) >> k & 1) << bit }
+    }
   }
-
-  planes
 }
 
 simd fn compare_all(own: [Plane], others: [List<Plane>], depth: Size) -> List<Pair> {
