@@ -22,6 +22,9 @@ pub type Verdict = agree | differ | neither
 
 // Compares the forms of two answers to one question.
 pub fn compare(a: [Text], b: [Text]) -> Verdict {
+  claim (result is :neither) == (a.size == 0 or b.size == 0)
+  claim (result is :agree) == any form in a { b.has(form) }
+
   if a.is_empty() or b.is_empty() { return :neither }
   if a.any(form => b.has(form)) { :agree } else { :differ }
 }
@@ -32,6 +35,9 @@ pub data Tally { agreed: Int = 0, differed: Int = 0 }
 pub fn Tally.compared(self) -> Int { @agreed + @differed }
 
 pub fn Tally.count(edit self, verdict: Verdict, times: Int = 1) {
+  claim @agreed == old @agreed + (if verdict is :agree { times } else { 0 })
+  claim @differed == old @differed + (if verdict is :differ { times } else { 0 })
+
   match verdict {
     :agree => @agreed += times
     :differ => @differed += times

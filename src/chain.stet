@@ -9,6 +9,18 @@ import ./distances { Distances, Pair }
 pub data Chain { rows: List<Size>, survey_runs: Int, linked_runs: Int, runs: Int, reversals: Int }
 
 pub fn arrange(distances: Distances) -> Chain {
+  // No village is lost or listed twice.
+  claim is_permutation(result.rows, range_list(0, distances.village_count()))
+
+  // The survey's own order is kept unless the new one has fewer runs.
+  claim result.rows == range_list(0, distances.village_count())
+    or total_runs(distances, result.rows)
+      < total_runs(distances, range_list(0, distances.village_count()))
+
+  // No reversal is left that would save a run.
+  claim is_settled(distances, result.rows)
+  claim result.runs == total_runs(distances, result.rows)
+
   var rows = List<Size>.filled_by(distances.village_count(), row => row)
   survey_runs = count_runs(distances, rows)
 
@@ -22,13 +34,22 @@ pub fn arrange(distances: Distances) -> Chain {
 }
 
 fn count_runs(distances: Distances, rows: [Size]) -> Int {
+  claim result == total_runs(distances, rows)
+
   var total: Int = distances.question_count
-  for at in 1..rows.size { total += distances.between(rows[at - 1], rows[at]).breaks }
+  for at in 1..rows.size {
+    invariant total == total_runs(distances, rows[..min(at, rows.size)])
+
+    total += distances.between(rows[at - 1], rows[at]).breaks
+  }
+
   total
 }
 
 // Starts at the first village, and keeps going to the most similar one that's left.
 fn link_similar(distances: Distances, take rows: List<Size>) -> List<Size> {
+  claim is_permutation(result, old rows)
+
   for next in 1..rows.size {
     last = rows[next - 1]
     var best = next
@@ -53,21 +74,57 @@ fn is_more_similar(a: Pair, b: Pair) -> Bool {
 
 // Reverses stretches until no reversal would save a run, and returns how many it reversed.
 fn improve(distances: Distances, edit rows: List<Size>) -> Int {
+  claim is_permutation(rows, old rows)
+
+  // Each reversal saved at least one run.
+  claim total_runs(distances, rows) <= total_runs(distances, old rows) - result
+  claim result > 0 or (result == 0 and rows == old rows)
+
+  claim is_settled(distances, rows)
+
   var reversals = 0
   loop {
-    before = reversals
-    for start in 0..rows.size {
-      for end in start + 2..rows.size + 1 {
-        if reverse_if_better(distances, edit rows, start, end) { reversals += 1 }
-      }
+    decreases total_runs(distances, rows)
+
+    more = sweep(distances, edit rows)
+    if more == 0 { return reversals }
+    reversals += more
+  }
+}
+
+// Tries each stretch once, and returns how many it reversed.
+fn sweep(distances: Distances, edit rows: List<Size>) -> Int {
+  claim is_permutation(rows, old rows)
+  claim total_runs(distances, rows) <= total_runs(distances, old rows) - result
+  claim result > 0 or (result == 0 and rows == old rows and is_settled(distances, rows))
+
+  var reversals = 0
+  for start in 0..rows.size {
+    invariant reversals > 0 or every a in 0..start {
+      every b in a + 1..=rows.size { not saves_runs(distances, rows, a, b) }
     }
 
-    if reversals == before { return reversals }
+    for end in start + 1..rows.size + 1 {
+      invariant reversals > 0 or every a in 0..start {
+        every b in a + 1..=rows.size { not saves_runs(distances, rows, a, b) }
+      }
+
+      invariant reversals > 0
+        or every b in start + 1..end { not saves_runs(distances, rows, start, b) }
+
+      if reverse_if_better(distances, edit rows, start, end) { reversals += 1 }
+    }
   }
+
+  reversals
 }
 
 fn reverse_if_better(distances: Distances, edit rows: List<Size>, start: Size, end: Size) -> Bool {
   require start < end <= rows.size
+
+  claim result == saves_runs(distances, old rows, start, end)
+  claim rows == if result { with_reversed(old rows, start, end) } else { old rows }
+  claim is_permutation(rows, old rows)
 
   if runs_saved(distances, rows, start, end) <= 0 { return false }
   rows[start..end].reverse()
@@ -77,6 +134,14 @@ fn reverse_if_better(distances: Distances, edit rows: List<Size>, start: Size, e
 // How many fewer runs there would be with `rows[start..end]` reversed.
 fn runs_saved(distances: Distances, rows: [Size], start: Size, end: Size) -> Int {
   require start < end <= rows.size
+
+  claim result
+      == total_runs(distances, rows) - total_runs(distances, with_reversed(rows, start, end)) by {
+    breaks_of_three(distances, rows[..start], rows[start..end], rows[end..])
+    breaks_of_three(distances, rows[..start], rows[start..end].reversed(), rows[end..])
+    breaks_of_reversed(distances, rows[start..end])
+    prove rows == rows[..start] + rows[start..end] + rows[end..]
+  }
 
   first = rows[start]
   last = rows[end - 1]
@@ -92,4 +157,81 @@ fn runs_saved(distances: Distances, rows: [Size], start: Size, end: Size) -> Int
   }
 
   saved
+}
+
+// The rest of this file is only for the proofs.
+
+spec fn total_runs(distances: Distances, rows: [Int]) -> Int {
+  distances.question_count + breaks_along(distances, rows)
+}
+
+spec fn breaks_along(distances: Distances, rows: [Int]) -> Int {
+  claim result >= 0
+
+  if rows.size < 2 { return 0 }
+  breaks_along(distances, rows[..rows.size - 1])
+    + distances.breaks(rows[rows.size - 2], rows[rows.size - 1])
+}
+
+spec fn with_reversed(rows: [Int], start: Int, end: Int) -> [Int] {
+  require 0 <= start <= end <= rows.size
+
+  rows[..start] + rows[start..end].reversed() + rows[end..]
+}
+
+spec fn saves_runs(distances: Distances, rows: [Int], start: Int, end: Int) -> Bool {
+  0 <= start <= end <= rows.size
+    and total_runs(distances, with_reversed(rows, start, end)) < total_runs(distances, rows)
+}
+
+spec fn is_settled(distances: Distances, rows: [Int]) -> Bool {
+  every start in 0..rows.size {
+    every end in start + 1..=rows.size { not saves_runs(distances, rows, start, end) }
+  }
+}
+
+// The breaks where one stretch meets the next.
+spec fn breaks_at_joint(distances: Distances, left: [Int], right: [Int]) -> Int {
+  if left.size == 0 or right.size == 0 {
+    0
+  } else {
+    distances.breaks(left[left.size - 1], right[0])
+  }
+}
+
+proof fn breaks_of_two(distances: Distances, left: [Int], right: [Int]) {
+  claim breaks_along(distances, left + right)
+    == breaks_along(distances, left)
+      + breaks_at_joint(distances, left, right)
+      + breaks_along(distances, right)
+
+  if right.size > 0 {
+    breaks_of_two(distances, left, right[..right.size - 1])
+    prove (left + right)[..left.size + right.size - 1] == left + right[..right.size - 1]
+  }
+}
+
+proof fn breaks_of_three(distances: Distances, left: [Int], middle: [Int], right: [Int]) {
+  require middle.size > 0
+
+  claim breaks_along(distances, left + middle + right)
+    == breaks_along(distances, left)
+      + breaks_at_joint(distances, left, middle)
+      + breaks_along(distances, middle)
+      + breaks_at_joint(distances, middle, right)
+      + breaks_along(distances, right)
+
+  breaks_of_two(distances, left, middle)
+  breaks_of_two(distances, left + middle, right)
+}
+
+proof fn breaks_of_reversed(distances: Distances, rows: [Int]) {
+  claim breaks_along(distances, rows.reversed()) == breaks_along(distances, rows)
+
+  if rows.size > 1 {
+    front = rows[..rows.size - 1]
+    breaks_of_reversed(distances, front)
+    breaks_of_two(distances, [rows[rows.size - 1]], front.reversed())
+    prove rows.reversed() == [rows[rows.size - 1]] + front.reversed()
+  }
 }

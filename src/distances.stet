@@ -46,6 +46,19 @@ pub fn Distances.village_count(self) -> Size { @pairs.size }
 
 pub fn Distances.between(self, a: Size, b: Size) -> Pair { @pairs[max(a, b)][min(a, b)] }
 
+// For proofs, the breaks between any two numbers, whether they're rows or not.
+pub spec fn Distances.breaks(self, a: Int, b: Int) -> Int {
+  claim result >= 0
+
+  high = max(a, b)
+  low = min(a, b)
+  if 0 <= low and high < @pairs.size and low < @pairs[high].size {
+    @pairs[high][low].breaks
+  } else {
+    0
+  }
+}
+
 // Fills in the planes of some consecutive villages. For each block of questions, one plane says
 // which are answered, and then `depth` planes hold the answers' numbers.
 fn slice(

@@ -66,6 +66,8 @@ pub fn Index.runs_of(self, question: Question) -> List<Run> fails Unreadable {
   runs.unpack(question.packed, u32(question.answers.size), @chain.size) else fail :damaged
 }
 
+pub fn Index.run_count(self) -> Int { @questions.sum(question => runs.count(question.packed)) }
+
 // Returns each row's position in the chain.
 pub fn Index.positions(self) -> List<Size> {
   var positions = List<Size>.filled(@chain.size, 0)

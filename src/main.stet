@@ -65,7 +65,11 @@ fn build(file: cli.File, out: cli.File) -> Text {
   check_distinct(file, out)
   given = read_text(file.text(), io.read(file.path()), text => survey.parse(text))
   arranged = chain.arrange(Distances(given))
-  encoded = Index(given, arranged.rows).encode()
+  atlas = Index(given, arranged.rows)
+
+  // The chain's proofs count runs by the distances, which are only tested.
+  if atlas.run_count() != arranged.runs { panic("the distances disagree with the packed runs") }
+  encoded = atlas.encode()
   io.save(out.path(), encoded)
   reports.built(given, arranged, encoded.size)
 }

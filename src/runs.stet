@@ -13,8 +13,17 @@ pub data Run { start: Size, end: Size, answer: AnswerId }
 
 // Splits the cells into the fewest runs that describe them.
 pub fn find(cells: [AnswerId]) -> List<Run> {
+  claim covers(result, 0, cells.size) and describes(result, cells)
+  claim every k in 1..result.size { result[k - 1].answer != result[k].answer }
+
   var runs = List<Run>(), start = 0
   for at in 0..cells.size {
+    invariant 0 <= start <= at and (at < cells.size or start == at)
+    invariant covers(runs, 0, start) and describes(runs, cells)
+    invariant every k in 1..runs.size { runs[k - 1].answer != runs[k].answer }
+    invariant at == cells.size or every i in start..at { cells[i] == cells[at] }
+    invariant at == cells.size or runs.size == 0 or runs[runs.size - 1].answer != cells[at]
+
     if at + 1 == cells.size or cells[at + 1] != cells[at] {
       runs.push(Run { start, end: at + 1, answer: cells[at] })
       start = at + 1
@@ -25,8 +34,15 @@ pub fn find(cells: [AnswerId]) -> List<Run> {
 }
 
 pub fn pack(runs: [Run], answer_count: u32) -> List<u8> {
+  require every run in runs { 0 < run.end - run.start < 1 << 32 }
+
+  claim never panics
+  claim result == packed_form(runs, answer_count)
+
   var packed = List<u8>()
-  for run in runs {
+  for at, run in runs {
+    invariant packed + packed_form(runs[at..], answer_count) == packed_form(runs, answer_count)
+
     leb128.put(edit packed, u64(run.end - run.start - 1) * answer_count + run.answer)
   }
 
@@ -37,9 +53,38 @@ pub fn pack(runs: [Run], answer_count: u32) -> List<u8> {
 pub fn unpack(packed: [u8], answer_count: u32, village_count: Size) -> List<Run>? {
   require answer_count > 0
 
+  // Whatever the bytes are, it doesn't panic, and the runs are safe to use.
+  claim never panics
+  claim if result is some(found) {
+    covers(found, 0, village_count) and every run in found { run.answer < answer_count }
+  }
+
+  // It undoes `pack`.
+  claim every given: List<Run> {
+    if is_packing_of(packed, given, answer_count, 0, village_count) { result == given }
+  }
+
   var runs = List<Run>(), at = 0, start: Size = 0
   runs.reserve(packed.size)
   while at < packed.size {
+    invariant 0 <= at <= packed.size
+    invariant covers(runs, 0, start) and every run in runs { run.answer < answer_count }
+    invariant every given: List<Run> {
+      if is_packing_of(packed, given, answer_count, 0, village_count) {
+        runs.size <= given.size
+          and runs == given[..runs.size]
+          and is_packing_of(packed[at..], given[runs.size..], answer_count, start, village_count)
+      }
+    }
+
+    prove every given: List<Run> {
+      if is_packing_of(packed, given, answer_count, 0, village_count) {
+        begins_with_run(packed[at..], given[runs.size..], answer_count, start, village_count)
+      }
+    } by {
+      first_run_reads_back(packed[at..], given[runs.size..], answer_count, start, village_count)
+    }
+
     code = try leb128.read(packed, edit at)
     extra_length = code / answer_count
     if extra_length >= u64(village_count - start) { return none }
@@ -51,10 +96,26 @@ pub fn unpack(packed: [u8], answer_count: u32, village_count: Size) -> List<Run>
   if start == village_count { runs } else { none }
 }
 
+// Counts packed runs without reading them: each has one byte whose top bit is clear.
+pub fn count(packed: [u8]) -> Int { packed.count(byte => byte < 0x80) }
+
 // Returns each village's answer.
 pub fn expand(runs: [Run]) -> List<AnswerId> {
+  claim every given: List<AnswerId> {
+    if covers(runs, 0, given.size) and describes(runs, given) { result == given }
+  }
+
   var cells = List<AnswerId>()
-  for run in runs { cells.grow_by(run.end - run.start, run.answer) }
+  for at, run in runs {
+    invariant every given: List<AnswerId> {
+      if covers(runs, 0, given.size) and describes(runs, given) {
+        cells.size == (if at == 0 { 0 } else { runs[at - 1].end }) and cells == given[..cells.size]
+      }
+    }
+
+    cells.grow_by(run.end - run.start, run.answer)
+  }
+
   cells
 }
 
@@ -80,4 +141,71 @@ pub fn Finder.new(runs: [Run]) -> Finder {
 pub inline fn Finder.run_at(self, position: Size) -> Int {
   block = @blocks[position / 64]
   block.earlier + (block.starts <<% (63 - position % 64)).count_ones() - 1
+}
+
+// The rest of this file is only for the proofs.
+
+// Cells that are packed and unpacked come back the same, and are never refused.
+pub proof fn cells_read_back(cells: [AnswerId], answer_count: u32) {
+  require 0 < answer_count, cells.size < 1 << 32, every cell in cells { cell < answer_count }
+
+  claim unpack(pack(find(cells), answer_count), answer_count, cells.size) is some(found)
+    and expand(found) == cells
+}
+
+// Whether the runs go from `start` to `end`, with no gap, no overlap and no empty run.
+spec fn covers(runs: [Run], start: Int, end: Int) -> Bool {
+  if runs.size == 0 { return start == end }
+  runs[0].start == start
+    and runs[runs.size - 1].end == end
+    and (every run in runs { start <= run.start < run.end <= end })
+    and (every k in 1..runs.size { runs[k - 1].end == runs[k].start })
+}
+
+spec fn describes(runs: [Run], cells: [AnswerId]) -> Bool {
+  every run in runs {
+    run.end <= cells.size and every i in run.start..run.end { cells[i] == run.answer }
+  }
+}
+
+spec fn code_of(run: Run, answer_count: u32) -> Int {
+  claim result >= 0
+
+  max(run.end - run.start - 1, 0) * answer_count + run.answer
+}
+
+spec fn packed_form(runs: [Run], answer_count: u32) -> [u8] {
+  if runs.size == 0 { return [] }
+  leb128.encoding(code_of(runs[0], answer_count)) + packed_form(runs[1..], answer_count)
+}
+
+spec fn is_packing_of(packed: [u8], runs: [Run], answer_count: u32, start: Int, end: Int) -> Bool {
+  packed == packed_form(runs, answer_count)
+    and end < 1 << 32
+    and covers(runs, start, end)
+    and every run in runs { run.answer < answer_count }
+}
+
+// Whether the first varint is the first run, and what follows it is the others.
+spec fn begins_with_run(
+  packed: [u8],
+  runs: [Run],
+  answer_count: u32,
+  start: Int,
+  end: Int,
+) -> Bool {
+  runs.size > 0
+    and answer_count > 0
+    and leb128.end(packed, 0) > 0
+    and leb128.first(packed) % answer_count == runs[0].answer
+    and start + leb128.first(packed) / answer_count + 1 == runs[0].end
+    and is_packing_of(packed[leb128.end(packed, 0)..], runs[1..], answer_count, runs[0].end, end)
+}
+
+proof fn first_run_reads_back(packed: [u8], runs: [Run], answer_count: u32, start: Int, end: Int) {
+  require packed.size > 0, is_packing_of(packed, runs, answer_count, start, end)
+
+  claim begins_with_run(packed, runs, answer_count, start, end)
+
+  leb128.reads_back(packed, u64(code_of(runs[0], answer_count)))
 }

@@ -17,6 +17,7 @@ test "packed cells read back" (few: List<FewAnswers>, answer_count: ThreeOrMore)
   cells = few.map(answer => u32(answer))
   runs = unpack(pack(find(cells), answer_count), answer_count, cells.size) else panic("refused")
   expect expand(runs) == cells
+  expect count(pack(runs, answer_count)) == runs.size
   for at in 1..runs.size { expect runs[at].answer != runs[at - 1].answer }
 }
 
