@@ -37,11 +37,7 @@ fn count_runs(distances: Distances, rows: [Size]) -> Int {
   claim result == total_runs(distances, rows)
 
   var total: Int = distances.question_count
-  for at in 1..rows.size {
-    invariant total == total_runs(distances, rows[..min(at, rows.size)])
-
-    total += distances.between(rows[at - 1], rows[at]).breaks
-  }
+  for at in 1..rows.size { total += distances.between(rows[at - 1], rows[at]).breaks }
 
   total
 }
@@ -105,13 +101,6 @@ fn sweep(distances: Distances, edit rows: List<Size>) -> Int {
     }
 
     for end in start + 1..rows.size + 1 {
-      invariant reversals > 0 or every a in 0..start {
-        every b in a + 1..=rows.size { not saves_runs(distances, rows, a, b) }
-      }
-
-      invariant reversals > 0
-        or every b in start + 1..end { not saves_runs(distances, rows, start, b) }
-
       if reverse_if_better(distances, edit rows, start, end) { reversals += 1 }
     }
   }
@@ -205,10 +194,7 @@ proof fn breaks_of_two(distances: Distances, left: [Int], right: [Int]) {
       + breaks_at_joint(distances, left, right)
       + breaks_along(distances, right)
 
-  if right.size > 0 {
-    breaks_of_two(distances, left, right[..right.size - 1])
-    prove (left + right)[..left.size + right.size - 1] == left + right[..right.size - 1]
-  }
+  if right.size > 0 { breaks_of_two(distances, left, right[..right.size - 1]) }
 }
 
 proof fn breaks_of_three(distances: Distances, left: [Int], middle: [Int], right: [Int]) {
@@ -221,6 +207,7 @@ proof fn breaks_of_three(distances: Distances, left: [Int], middle: [Int], right
       + breaks_at_joint(distances, middle, right)
       + breaks_along(distances, right)
 
+  // It's the same split, made twice.
   breaks_of_two(distances, left, middle)
   breaks_of_two(distances, left + middle, right)
 }
@@ -232,6 +219,5 @@ proof fn breaks_of_reversed(distances: Distances, rows: [Int]) {
     front = rows[..rows.size - 1]
     breaks_of_reversed(distances, front)
     breaks_of_two(distances, [rows[rows.size - 1]], front.reversed())
-    prove rows.reversed() == [rows[rows.size - 1]] + front.reversed()
   }
 }

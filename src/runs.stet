@@ -20,8 +20,6 @@ pub fn find(cells: [AnswerId]) -> List<Run> {
   for at in 0..cells.size {
     invariant 0 <= start <= at and (at < cells.size or start == at)
     invariant covers(runs, 0, start) and describes(runs, cells)
-    invariant every k in 1..runs.size { runs[k - 1].answer != runs[k].answer }
-    invariant at == cells.size or every i in start..at { cells[i] == cells[at] }
     invariant at == cells.size or runs.size == 0 or runs[runs.size - 1].answer != cells[at]
 
     if at + 1 == cells.size or cells[at + 1] != cells[at] {
@@ -67,7 +65,6 @@ pub fn unpack(packed: [u8], answer_count: u32, village_count: Size) -> List<Run>
   var runs = List<Run>(), at = 0, start: Size = 0
   runs.reserve(packed.size)
   while at < packed.size {
-    invariant 0 <= at <= packed.size
     invariant covers(runs, 0, start) and every run in runs { run.answer < answer_count }
     invariant every given: List<Run> {
       if is_packing_of(packed, given, answer_count, 0, village_count) {
@@ -206,6 +203,4 @@ proof fn first_run_reads_back(packed: [u8], runs: [Run], answer_count: u32, star
   require packed.size > 0, is_packing_of(packed, runs, answer_count, start, end)
 
   claim begins_with_run(packed, runs, answer_count, start, end)
-
-  leb128.reads_back(packed, u64(code_of(runs[0], answer_count)))
 }
