@@ -4,6 +4,7 @@
 - **Does a gap break a run?** Here it does: "no answer" is stored as a run like any other, and counts in the total that the chain has to reduce. It never counts when speakers are compared.
 - **Does a village with two forms agree with one that has just one of them?** Here it does, in full. Two answers disagree only if they have no form in common.
 - **Are "neighboring villages" neighbors on the map or in the chain?** Here, on the map, so a survey has to give coordinates.
+- **Should a result that rests on few questions rank lower?** Here it doesn't, since that would count gaps against it. So 1 agreement out of 1 ranks above 99 out of 100. The counts are printed, and `--min-compared` leaves such results out.
 
 ## Rules that must always hold
 1. Every village's answers read back exactly as the survey gave them, including those with two forms or none.
@@ -12,3 +13,15 @@
 4. Reordering never loses a village or lists one twice.
 5. What I'm told from the runs is what I'd get by counting in the survey itself.
 6. A damaged index is refused, and a failed build never harms my survey or the index that I had.
+
+## Other rules
+- A cell is stored as it was written, so `a|b` and `b|a` are different answers for runs and for chaining. They have the same forms in every query.
+- A cell may have any number of forms. Spaces around a form and the way that an accent is encoded don't matter, but case does. A cell with only spaces and bars is unanswered.
+- Villages and questions are named exactly as the survey spells them. A survey that repeats a name is refused, so two villages called Wil need something like their cantons added.
+- `export` writes the survey's own order of rows, with commas, LF and only the quotes that are needed.
+- The first chain starts at the survey's first village, and keeps going to the remaining one with the highest share of identical answers.
+- Each point of the map belongs to the nearest village within reach, and villages are neighbors if their land shares more than a corner. The reach is two thirds of the longest hop that's needed to connect all the villages. Villages with the same coordinates are neighbors, and share their other neighbors.
+- The map is treated as flat, which suits a country, and doesn't wrap at 180° of longitude.
+- In a ranking, equal shares go by the number of agreements (or for boundaries, disagreements), and then by the survey's order. A village or a pair with nothing to compare isn't listed. Percentages are rounded down.
+- A visitor's unknown or repeated question is refused. A form that no village uses gets a warning, and is compared like any other.
+- A map prints the villages' names if there are at most 100, and otherwise has them as tooltips.
