@@ -1,5 +1,5 @@
 import ./samples { Sample }
-import ./survey
+import ./survey { Survey }
 
 // Four villages in a line, with one form, both forms, the other form and no answer.
 fn line_index() -> Index {
@@ -47,4 +47,168 @@ test "any survey can be drawn" (sample: Sample) {
     expect not drawn.contains("NaN") and not drawn.contains("inf")
     expect drawn.count("<polygon") == Land(atlas.villages).plots.size
   }
+}
+
+// The tests below read a map back as a person would: they find a village by its name, and its forms
+// by the legend.
+
+// Returns what's between each `opening` and the next `closing`.
+fn pieces(svg: Str, opening: Str, closing: Str) -> List<Text> {
+  svg.split_text(opening).list()[1..].map(rest => copy rest.cut_text(closing).0)
+}
+
+fn attribute(element: Str, name: Str) -> Text { pieces(element, " {name}='", "'")[0] }
+
+fn to_number(text: Str) -> F64 { text.to_float() else panic("{text} isn't a number") }
+
+fn point_of(element: Str, x: Str, y: Str) -> Point {
+  Point { x: to_number(attribute(element, x)), y: to_number(attribute(element, y)) }
+}
+
+fn pixels_between(a: Point, b: Point) -> F64 { (a.x - b.x).hypot(a.y - b.y) }
+
+fn dot_of(svg: Str, village: Str) -> Point {
+  dot = pieces(svg, "<circle", "\n").first_where(circle => {
+    pieces(circle, "<title>", "</title>").any(names => names.split_text(", ").has(village))
+  }) else panic("{village} has no dot")
+
+  point_of(dot, "cx", "cy")
+}
+
+fn corners_of(polygon: Str) -> List<Point> {
+  attribute(polygon, "points").words().map(pair => {
+    (x, y) = pair.cut(',')
+    Point { x: to_number(x), y: to_number(y else "") }
+  })
+}
+
+// A point is inside an outline if a ray from it crosses an odd number of sides.
+fn is_inside(point: Point, corners: [Point]) -> Bool {
+  var crossings = 0
+  for at, from in corners {
+    to = corners[(at + 1) % corners.size]
+    if (from.y > point.y) == (to.y > point.y) { continue }
+    if point.x < from.x + (to.x - from.x) * (point.y - from.y) / (to.y - from.y) { crossings += 1 }
+  }
+
+  crossings % 2 == 1
+}
+
+fn polygon_under(svg: Str, village: Str) -> Text {
+  dot = dot_of(svg, village)
+  [polygon] = pieces(svg, "<polygon", "/>").filter(each => is_inside(dot, corners_of(each)))
+    else panic("{village} isn't on exactly one polygon")
+  polygon
+}
+
+// Returns the legend's forms for the colors under a village, in alphabetical order.
+fn forms_shown(svg: Str, village: Str) -> List<Text> {
+  fill = attribute(polygon_under(svg, village), "fill")
+  if fill == "#e6e4df" { return [] }
+  colors: List<Text> = if pieces(fill, "url(#", ")") is [id] {
+    pieces(pieces(svg, "<pattern id='{id}'", "</pattern>")[0], " fill='", "'")
+  } else {
+    [fill]
+  }
+
+  colors
+    .flat_map(each => pieces(svg, "height='16' fill='{each}'/><text", " ("))
+    .map(label => copy (label.cut('>').1 else ""))
+    .sorted()
+}
+
+// Returns the rows of the villages that have this one's coordinates.
+fn rows_on_site(given: Survey, row: Size) -> List<Size> {
+  own = given.villages[row]
+  List<Size>.filled_by(given.villages.size, other => other).filter(other => {
+    given.villages[other].latitude == own.latitude
+      and given.villages[other].longitude == own.longitude
+  })
+}
+
+test "each village has the color of its own forms" {
+  atlas = line_index()
+  drawn = map(atlas, atlas.questions[0])
+  expect forms_shown(drawn, "A&amp;B") == ["a"] and forms_shown(drawn, "C") == ["a", "b"]
+  expect forms_shown(drawn, "D") == ["b"] and forms_shown(drawn, "E") == []
+}
+
+test "a site has the colors of its villages' cells, whatever the chain" (
+  sample: Sample,
+  seed: u32,
+) {
+  given = sample.survey()
+  atlas = Index(given, samples.shuffled_rows(seed, sample.villages))
+  last = sample.questions - 1
+  drawn = map(atlas, atlas.questions[last])
+  for row, village in given.villages {
+    cells = rows_on_site(given, row).map(other => samples.cell(given, other, last)).join("")
+    expect forms_shown(drawn, village.name).join("")
+      == ["a", "b", "c", "d"].filter(form => cells.contains(form)).join("")
+  }
+}
+
+test "the map has north at the top and east at the right, at one scale" {
+  // At 60°, a degree of longitude is half as long as one of latitude.
+  given = survey.parse("village,latitude,longitude,q\nSW,59,8,a\nSE,59,12,a\nN,62,8,b\n")
+  drawn = map(Index(given, [2, 0, 1]), none)
+
+  // The reach is 2 of the 7 degrees that fill 1,000 pixels, and the map starts at 20, 60.
+  expect dot_of(drawn, "N") == Point { x: 305.7, y: 345.7 }
+  expect dot_of(drawn, "SW") == Point { x: 305.7, y: 774.3 }
+  expect dot_of(drawn, "SE") == Point { x: 591.4, y: 774.3 }
+  expect drawn.contains("viewBox=\"0 0 897 1080\"")
+  expect pieces(pieces(drawn, "<clipPath", "</clipPath>")[0], "<circle ", "/>") == [
+    "cx='305.7' cy='774.3' r='285.7'",
+    "cx='591.4' cy='774.3' r='285.7'",
+    "cx='305.7' cy='345.7' r='285.7'",
+  ]
+}
+
+// Whether the line is a side of one village's polygon, and halfway between it and the other
+// village. Coordinates are printed to a tenth of a pixel.
+fn divides(svg: Str, line: Str, a: Str, b: Str) -> Bool {
+  ends = [point_of(line, "x1", "y1"), point_of(line, "x2", "y2")]
+  (first, second) = (dot_of(svg, a), dot_of(svg, b))
+  ends[0] != ends[1]
+    and ends.all(end => (pixels_between(end, first) - pixels_between(end, second)).abs() < 0.3)
+    and [a, b].any(village => ends.all(end => corners_of(polygon_under(svg, village)).has(end)))
+}
+
+test "the lines run between just the neighbors that differ" (
+  sample: Sample,
+  seed: u32,
+  is_overall: Bool,
+) {
+  given = sample.survey()
+  atlas = Index(given, samples.shuffled_rows(seed, sample.villages))
+  first = if is_overall { 0 } else { sample.questions - 1 }
+  drawn = if is_overall { map(atlas, none) } else { map(atlas, atlas.questions[first]) }
+  var lines = pieces(drawn, "<line", "/>")
+  for border in Land(given.villages).borders() {
+    (a, b) = (samples.cells_of(given, border.a), samples.cells_of(given, border.b))
+    if samples.plain_tally(a[first..], b[first..]).differed == 0 { continue }
+    if rows_on_site(given, border.a).has(border.b) { continue }
+    at = lines.find_where(line => divides(drawn, line, "v{border.a}", "v{border.b}"))
+      else panic("there's no line between v{border.a} and v{border.b}")
+    lines.remove(at)
+  }
+
+  expect lines == []
+}
+
+test "the heavy line is the one between the villages that differ most" {
+  drawn = map(line_index(), none)
+  [light, heavy] = pieces(drawn, "<line", "/>") else panic("expected two lines")
+  expect divides(drawn, light, "A&amp;B", "C") and attribute(light, "stroke-width") == "1.50"
+  expect divides(drawn, heavy, "D", "E") and attribute(heavy, "stroke-width") == "6.00"
+}
+
+test "up to 100 villages have their names printed, and all have tooltips" {
+  count = each(100, 101)
+  drawn = map(Index(samples.random_survey(1, count, 1), samples.shuffled_rows(1, count)), none)
+  tooltips = pieces(drawn, "<title>", "</title>")
+  expect tooltips.sum(names => names.count("v")) == count
+  expect pieces(drawn, "text-anchor='middle'>", "</text>")
+    == if count == 100 { tooltips } else { [] }
 }
