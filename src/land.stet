@@ -14,9 +14,9 @@ const steps_per_degree = 10_000_000.0
 // Any share over a half lets two villages meet across the widest gap.
 const reach_per_gap = 2.0 / 3.0
 
-// Where four villages meet at a corner, rounding can leave a wall that's shorter than this share of
-// the reach between two that are opposite.
-const shortest_wall = 1e-9
+// Where two villages' land meets only at a point, rounding can make it overlap by less than this
+// share of the reach.
+const rounding = 1e-9
 
 // Kilometers east and north.
 pub data Point { x: F64, y: F64 }
@@ -153,7 +153,8 @@ pub fn Land.borders(self) -> List<Border> {
 }
 
 fn is_real_wall(from: Point, to: Point, site: Point, reach: F64) -> Bool {
-  if from.distance(to) <= shortest_wall * reach { return false }
+  slack = rounding * reach
+  if from.distance(to) <= slack { return false }
   share = site.minus(from).dot(to.minus(from)) / from.distance_squared(to)
-  from.toward(to, share.clamp(0.0, 1.0)).distance(site) < reach
+  from.toward(to, share.clamp(0.0, 1.0)).distance(site) < reach - slack
 }

@@ -37,19 +37,76 @@ test "a border knows how far apart its villages are" {
   expect 95.0 < Land([bern, zurich]).borders()[0].km < 96.0
 }
 
+test "land reaches two thirds of the longest hop that connects the villages" {
+  // The hops are 0.3°, and the outer two villages' land would meet 0.15° / cos(angle) from each.
+  // That's 0.196° if the angle is 40°, and 0.202° if it's 42°.
+  for (angle, expected) in [(40.0, 3), (42.0, 2)] {
+    (north, east) = (0.3 * angle.to_radians().cos(), 0.3 * angle.to_radians().sin())
+    expect neighbors_among([(north, 0.0), (0.0, -east), (0.0, east)]).size == expected
+  }
+}
+
+test "villages whose reaches only touch aren't neighbors" {
+  // The longest hop is 0.3° of longitude, and the seventh and ninth villages are 0.4° apart.
+  places = [
+    (46.4, 8.0),
+    (46.0, 8.5),
+    (46.0, 8.2),
+    (46.2, 8.0),
+    (46.4, 8.3),
+    (46.0, 8.0),
+    (46.2, 8.1),
+    (46.0, 8.4),
+    (46.2, 8.5),
+  ]
+
+  expect not neighbors_among(places).has((6, 8))
+}
+
+// The plain search below starts from the survey's coordinates, and calls nothing in land.stet.
+
+// Kilometers east and north.
+type Site = (F64, F64)
+
+fn plain_sites(villages: [Village]) -> List<Site> {
+  degrees = villages.map(village => (to_number(village.longitude), to_number(village.latitude)))
+  var distinct = List<Site>()
+  for place in degrees { distinct.push_unique(place) }
+  latitude = distinct.sum(place => place.1) / F64(distinct.size)
+  degrees.map(place => (111.195 * latitude.to_radians().cos() * place.0, 111.195 * place.1))
+}
+
+fn to_number(text: Str) -> F64 { text.to_float() else panic("{text} isn't a number") }
+
+fn km_between(a: Site, b: Site) -> F64 { (a.0 - b.0).hypot(a.1 - b.1) }
+
+// Finds, for each pair of sites, the longest hop on the best route between them.
+fn plain_reach(sites: [Site]) -> F64 {
+  var hops = sites.map(a => sites.map(b => km_between(a, b)))
+  for via in 0..sites.size {
+    for a in 0..sites.size {
+      for b in 0..sites.size {
+        hops[a][b] = min(hops[a][b], max(hops[a][via], hops[via][b]))
+      }
+    }
+  }
+
+  (hops[0].max() else 0.0) * 2.0 / 3.0
+}
+
 // Works along the line that's as far from one site as from the other, and returns the length of the
 // part that's in reach and no nearer to a third.
-fn plain_wall_length(land: Land, a: Point, b: Point) -> F64 {
-  apart = a.distance(b)
-  if apart / 2.0 >= land.reach { return 0.0 }
-  middle = a.toward(b, 0.5)
-  along = Point { x: (a.y - b.y) / apart, y: (b.x - a.x) / apart }
-  var high = (land.reach * land.reach - apart * apart / 4.0).sqrt()
+fn plain_wall_length(sites: [Site], reach: F64, a: Site, b: Site) -> F64 {
+  apart = km_between(a, b)
+  if apart / 2.0 >= reach { return 0.0 }
+  middle = ((a.0 + b.0) / 2.0, (a.1 + b.1) / 2.0)
+  along = ((a.1 - b.1) / apart, (b.0 - a.0) / apart)
+  var high = (reach * reach - apart * apart / 4.0).sqrt()
   var low = -high
-  for plot in land.plots {
-    if plot.site == a or plot.site == b { continue }
-    slope = 2.0 * plot.site.minus(a).dot(along)
-    room = middle.distance_squared(plot.site) - middle.distance_squared(a)
+  for site in sites {
+    if site == a or site == b { continue }
+    slope = 2.0 * ((site.0 - a.0) * along.0 + (site.1 - a.1) * along.1)
+    room = km_between(middle, site).powi(2) - km_between(middle, a).powi(2)
     if slope.abs() < 1e-9 {
       if room < 0.0 { return 0.0 }
     } else if slope > 0.0 {
@@ -62,23 +119,24 @@ fn plain_wall_length(land: Land, a: Point, b: Point) -> F64 {
   high - low
 }
 
-test "the neighbors are those that a plain search finds" (sample: Sample) {
-  land = Land(sample.survey().villages)
-  var sites = List.filled(sample.villages, Point { x: 0.0, y: 0.0 })
-  for plot in land.plots {
-    for row in plot.rows { sites[row] = plot.site }
-  }
-
+test "the neighbors and their distances are those that a plain search finds" (sample: Sample) {
+  villages = sample.survey().villages
+  sites = plain_sites(villages)
+  reach = plain_reach(sites)
   var expected = List<(Size, Size)>()
   for a in 0..sites.size {
     for b in a + 1..sites.size {
-      if sites[a] == sites[b] or plain_wall_length(land, sites[a], sites[b]) > 1e-5 {
+      if sites[a] == sites[b] or plain_wall_length(sites, reach, sites[a], sites[b]) > 1e-5 {
         expected.push((a, b))
       }
     }
   }
 
-  expect land.borders().map(border => (border.a, border.b)) == expected
+  borders = Land(villages).borders()
+  expect borders.map(border => (border.a, border.b)) == expected
+  for border in borders {
+    expect (border.km - km_between(sites[border.a], sites[border.b])).abs() < 1e-9
+  }
 }
 
 test "no village is cut off from the others" (sample: Sample) {
