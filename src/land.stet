@@ -18,6 +18,9 @@ const reach_per_gap = 2.0 / 3.0
 // share of the reach.
 const rounding = 1e-9
 
+// However far the reach is, a wall between sites that are a centimeter apart isn't such an overlap.
+const most_rounding_km = 1e-8
+
 // Kilometers east and north.
 pub data Point { x: F64, y: F64 }
 
@@ -153,7 +156,7 @@ pub fn Land.borders(self) -> List<Border> {
 }
 
 fn is_real_wall(from: Point, to: Point, site: Point, reach: F64) -> Bool {
-  slack = rounding * reach
+  slack = min(rounding * reach, most_rounding_km)
   if from.distance(to) <= slack { return false }
   share = site.minus(from).dot(to.minus(from)) / from.distance_squared(to)
   from.toward(to, share.clamp(0.0, 1.0)).distance(site) < reach - slack

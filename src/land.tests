@@ -63,6 +63,19 @@ test "villages whose reaches only touch aren't neighbors" {
   expect not neighbors_among(places).has((6, 8))
 }
 
+test "on a grid of any spacing, each village has the four around it, even with one far away" {
+  step = each(1e-7, 1e-4, 0.1, 5.0)
+  var places = List<(F64, F64)>(), expected = List<(Size, Size)>()
+  for at in 0..36 {
+    places.push((47.0 + step * F64(at / 6), 8.0 + step * F64(at % 6)))
+    if at % 6 < 5 { expected.push((at, at + 1)) }
+    if at / 6 < 5 { expected.push((at, at + 6)) }
+  }
+
+  if each(false, true) { places.push((-47.0, -170.0)) }
+  expect neighbors_among(places).filter(pair => pair.1 < 36) == expected
+}
+
 // The plain search below starts from the survey's coordinates, and calls nothing in land.stet.
 
 // Kilometers east and north.
