@@ -1,4 +1,5 @@
 // These tests run the real main on a simulated machine.
+import crc
 import server/scenarios { CommandResult, check_all_or_nothing, check_concurrent, run_command }
 
 // Four villages in a line from west to east, in the order Au, Bach, Cham, Dorf.
@@ -115,6 +116,126 @@ test "place warns of a form that nobody uses, and refuses an unknown question" w
 
     expect run_command("place line -", input: "question,answer\npear,Bire\n")
       == refused("standard input, line 2: there's no question \"pear\"")
+  })
+}
+
+// Thirteen villages in a line. Village k answered the first k + 1 questions, and its first answer
+// is its own. So its border with the next rests on k + 1 questions, and has one disagreement.
+fn staircase() -> Text {
+  var text = "village,latitude,longitude"
+  for question in 0..13 { text.add(",q{question}") }
+  for row in reverse 0..13 {
+    text.add("\nv{row},47,{row},own{row}{",a".repeat(row)}{",".repeat(12 - row)}")
+  }
+
+  text
+}
+
+// Returns the words of each line that a ranking prints under its heading.
+fn ranking(command: Str, input: Str = "") -> List<List<Text>> {
+  result = run_command(command, input: input)
+  expect result.exit_code == 0 and result.stderr == ""
+  result.stdout.lines()[1..].map(line => line.words().map(word => copy word))
+}
+
+test "a ranking lists ten or --top, of those that rest on --min-compared questions" with scenarios {
+  scenarios.run(main, autostart: false, files: [("stairs.csv", staircase().bytes)], () => {
+    expect run_command("build stairs.csv -o stairs").exit_code == 0
+    visitor = run_command("show stairs v12").stdout
+    for (options, top, least) in [
+      ("", 10, 1),
+      ("--top 1", 1, 1),
+      ("--top 11", 11, 1),
+      ("--top 99", 99, 1),
+      ("--min-compared 2", 10, 2),
+      ("--min-compared 5 --top 3", 3, 5),
+      ("--min-compared 12", 10, 12),
+      ("--min-compared 13", 10, 13),
+    ] {
+      borders = List.filled_by(13 - least, at => least - 1 + at).first_items(top)
+      expect ranking("boundaries stairs {options}").map(words => [words[1], words[4], words[5]])
+        == borders.map(k => ["v{k}", "1", "{k}"])
+
+      homes = List.filled_by(14 - least, at => 12 - at).first_items(top)
+      expect ranking("place stairs - {options}", visitor)
+          .map(words => [words[0], words[2], words[3]])
+        == homes.map(k => if k == 12 { ["v{k}", "13", "0"] } else { ["v{k}", "{k}", "1"] })
+    }
+  })
+}
+
+test "a ranking's options have to be at least 1" with scenarios {
+  command = each("boundaries line", "place line -")
+  option = each("--top", "--min-compared")
+  with_index(() => {
+    expect run_command("{command} {option} 0") == CommandResult {
+      exit_code: 2,
+      stderr: "dialectmap: {option} must be at least 1 (see --help)\n",
+    }
+  })
+}
+
+test "a form's spaces and the encoding of its accents don't matter, but case does" with scenarios {
+  with_index(() => {
+    for form in ["Bu\u{308}tschgi", " Bütschgi\u{a0}"] {
+      expect run_command("where line apple '{form}'")
+        == printed(["Bütschgi: 2 villages", "  Cham, Dorf"])
+      scenarios.write_file("visitor.csv", "question,answer\napple,{form}\n")
+      expect run_command("place line visitor.csv --top 1")
+        == printed(["village   alike  agree  differ", "Cham     100.0%      1       0"])
+    }
+
+    expect run_command("where line apple bütschgi")
+      == refused("no village says \"bütschgi\" for \"apple\"")
+  })
+}
+
+test "odd cells are one form or none in a query, and still read back as written" with scenarios {
+  odd = "village,latitude,longitude,q,none\nA,47,8,ä,\nB,47,9, a\u{308} |ä,|\nC,47,10, | , \nD,47,11,ä,\n"
+  scenarios.run(main, autostart: false, files: [("odd.csv", odd.bytes)], () => {
+    expect run_command("build odd.csv -o odd").exit_code == 0
+    expect run_command("export odd") == CommandResult { stdout: odd }
+    expect run_command("show odd B") == printed(["question,answer", "q, a\u{308} |ä", "none,|"])
+    expect run_command("chain odd") == printed(["1  A", "2  D", "3  B", "4  C"])
+    expect run_command("where odd q") == printed(["ä: 3 villages", "  A, D, B"])
+    expect run_command("where odd none") == printed(["No village answered that question."])
+    expect run_command("where odd none ä") == refused("no village says \"ä\" for \"none\"")
+    expect ranking("boundaries odd") == [["A", "B", "75.8", "0.0%", "0", "1"]]
+    expect ranking("place odd -", "question,answer\nq,ä\nnone,|\n").map(words => words.join(" "))
+      == ["A 100.0% 1 0", "B 100.0% 1 0", "D 100.0% 1 0"]
+  })
+}
+
+test "where has a line for each stretch of the chain" with scenarios {
+  apart = "village,latitude,longitude,q,r,s\nA,47,8,x,a,a\nB,47,9,y,a,b\nC,47,10,x,b,b\n"
+  scenarios.run(main, autostart: false, files: [("apart.csv", apart.bytes)], () => {
+    expect run_command("build apart.csv -o apart").exit_code == 0
+    expect run_command("where apart q")
+      == printed(["x: 2 villages", "  A", "  C", "y: 1 village", "  B"])
+  })
+}
+
+test "runs that are damaged behind a correct checksum are refused when they're read"
+    with scenarios {
+  command = each(
+    "export bad",
+    "show bad Au",
+    "questions bad",
+    "where bad apple",
+    "boundaries bad",
+    "draw bad",
+    "draw bad -q apple",
+    "place bad -",
+  )
+  with_index(() => {
+    expect run_command("build other.csv -o other").exit_code == 0
+    file = scenarios.read_file_bytes("other") else panic("it was built")
+
+    // The last byte before the checksum is the only run, which now covers two villages.
+    body = concat([file[4..file.size - 5], [u8(1)]])
+    scenarios.write_file("bad", concat([file[..4], body, crc.crc32(0, body).le_bytes()]))
+    expect run_command(command, input: "question,answer\napple,Ürbsi\n")
+      == refused("bad is damaged, so build it again")
   })
 }
 

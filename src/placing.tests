@@ -33,4 +33,10 @@ test "a mistake in the visitor's file is reported with its line" {
   expect parse_replies(atlas, "question,answer\nq0,a,b\n") fails Mistake { line: 2, .. }
   expect parse_replies(atlas, "question;answer\nq0;a\nq2;a\n") fails Mistake { line: 3, .. }
   expect parse_replies(atlas, "question,answer\nq0,a\nq0,b\n") fails Mistake { line: 3, .. }
+  expect parse_replies(atlas, "question,answer\nq0,a\nq1,\"b\n") fails Mistake { line: 3, .. }
+}
+
+test "a form is unheard only if no cell has it, alone or with others" {
+  atlas = Index(survey.parse("village,latitude,longitude,q0,q1\nA,47,8,x,ab|c\n"), [0])
+  expect unheard_forms(atlas, Reply { question: 1, forms: ["a", "ab", "c", "x"] }) == ["a", "x"]
 }
