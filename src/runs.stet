@@ -124,11 +124,43 @@ data Block { starts: u64 = 0, earlier: Int = 0 }
 
 pub fn Finder.new(runs: [Run]) -> Finder {
   require runs.size > 0
+  proved require covers(runs, 0, runs[runs.size - 1].end)
+
+  // It finds the right run at every position.
+  claim every k, run in runs {
+    every position in run.start..run.end { result.run_at(position) == k }
+  }
 
   var blocks = List.filled(runs[runs.size - 1].end.ceil_div(64), Block {})
-  for run in runs { blocks[run.start / 64].starts |= u64(1) << (run.start % 64) }
+  for k, run in runs {
+    invariant marks(blocks, runs[..k])
+    invariant every block in blocks { block.earlier == 0 }
+
+    spec before = blocks
+    blocks[run.start / 64].starts |= u64(1) << (run.start % 64)
+    proof set_bit_if(before[run.start / 64].starts, run.start % 64, true)
+    prove every p in 0..64 * blocks.size {
+      is_start(blocks, p) == (is_start(before, p) or p == run.start)
+    }
+  }
+
+  spec marked = blocks
   for at in 1..blocks.size {
+    invariant blocks.size == marked.size
+      and every b in 0..blocks.size { blocks[b].starts == marked[b].starts }
+    invariant every b in 0..at { blocks[b].earlier == starts_before(marked, 64 * b) }
+
+    proof ones_are_starts(marked, at - 1, 63)
     blocks[at].earlier = blocks[at - 1].earlier + blocks[at - 1].starts.count_ones()
+  }
+
+  prove every k, run in runs {
+    every p in run.start..run.end {
+      blocks[p / 64].earlier + ones_up_to(blocks[p / 64].starts, p % 64) == k + 1
+    }
+  } by {
+    ones_are_starts(marked, p / 64, p % 64)
+    starts_number_the_runs(marked, runs, k, p)
   }
 
   Finder { blocks }
@@ -151,7 +183,7 @@ pub proof fn cells_read_back(cells: [AnswerId], answer_count: u32) {
 }
 
 // Whether the runs go from `start` to `end`, with no gap, no overlap and no empty run.
-spec fn covers(runs: [Run], start: Int, end: Int) -> Bool {
+pub spec fn covers(runs: [Run], start: Int, end: Int) -> Bool {
   if runs.size == 0 { return start == end }
   runs[0].start == start
     and runs[runs.size - 1].end == end
@@ -203,4 +235,71 @@ proof fn first_run_reads_back(packed: [u8], runs: [Run], answer_count: u32, star
   require packed.size > 0, is_packing_of(packed, runs, answer_count, start, end)
 
   claim begins_with_run(packed, runs, answer_count, start, end)
+}
+
+// No two runs overlap, so a position has only one.
+pub proof fn runs_are_in_order(runs: [Run], end: Int) {
+  require covers(runs, 0, end)
+
+  claim every k in 0..runs.size {
+    every j in 0..k { runs[j].end <= runs[k].start }
+  }
+}
+
+spec fn is_start(blocks: [Block], position: Int) -> Bool {
+  0 <= position < 64 * blocks.size and has_bit(blocks[position / 64].starts, position % 64)
+}
+
+// Whether there's a bit where each of the runs starts, and nowhere else.
+spec fn marks(blocks: [Block], runs: [Run]) -> Bool {
+  every position in 0..64 * blocks.size {
+    is_start(blocks, position) == any run in runs { run.start == position }
+  }
+}
+
+spec fn starts_before(blocks: [Block], position: Int) -> Int {
+  if position <= 0 { return 0 }
+  starts_before(blocks, position - 1) + Int(is_start(blocks, position - 1))
+}
+
+spec fn ones_up_to(word: u64, bit: Int) -> Int {
+  require 0 <= bit < 64
+
+  (word <<% (63 - bit)).count_ones()
+}
+
+proof fn one_more_bit(word: u64, bit: Int) {
+  require 0 <= bit < 64
+
+  claim ones_up_to(word, bit)
+      == (if bit == 0 { 0 } else { ones_up_to(word, bit - 1) }) + Int(has_bit(word, bit)) by {
+    cases bit
+  }
+}
+
+proof fn ones_are_starts(blocks: [Block], block: Int, bit: Int) {
+  require 0 <= block < blocks.size, 0 <= bit < 64
+
+  claim starts_before(blocks, 64 * block) + ones_up_to(blocks[block].starts, bit)
+    == starts_before(blocks, 64 * block + bit + 1)
+
+  one_more_bit(blocks[block].starts, bit)
+  if bit > 0 { ones_are_starts(blocks, block, bit - 1) }
+}
+
+proof fn starts_number_the_runs(blocks: [Block], runs: [Run], k: Int, position: Int) {
+  require 0 <= k < runs.size, runs[k].start <= position < runs[k].end
+  require covers(runs, 0, runs[runs.size - 1].end), runs[runs.size - 1].end <= 64 * blocks.size
+  require marks(blocks, runs)
+  decreases position
+
+  claim starts_before(blocks, position + 1) == k + 1
+
+  runs_are_in_order(runs, runs[runs.size - 1].end)
+  prove is_start(blocks, position) == (position == runs[k].start)
+  if position > runs[k].start {
+    starts_number_the_runs(blocks, runs, k, position - 1)
+  } else if k > 0 {
+    starts_number_the_runs(blocks, runs, k - 1, position - 1)
+  }
 }
