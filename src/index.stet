@@ -37,17 +37,30 @@ fn has_each_row_once(chain: [Size], village_count: Size) -> Bool {
 }
 
 pub fn Index.new(survey: Survey, take chain: List<Size>) -> Index {
+  claim result.holds(survey) and result.chain == old chain
+
   questions = parallel.map(survey.columns, column => pack_column(column, chain))
   Index { villages: survey.villages, chain, questions }
 }
 
 fn pack_column(column: Column, chain: [Size]) -> Question {
-  found = runs.find(chain.map(row => column.cells[row]))
+  claim if chain.size < 1 << 32 { is_packed(column, chain, result) }
+
+  cells = chain.map(row => column.cells[row])
+  found = runs.find(cells)
   packed = runs.pack(found, u32(column.answers.size))
+  prove if 0 < column.answers.size and chain.size < 1 << 32 {
+    runs.unpack(packed, u32(column.answers.size), chain.size) == found
+  } by {
+    prove every run in found { run.answer == cells[run.start] < column.answers.size }
+  }
+
   Question { name: column.question, answers: column.answers, packed }
 }
 
 pub fn Index.encode(self) -> List<u8> {
+  claim decode(result) == self
+
   var file = copy magic.bytes
   bytes.encode_to(self, edit file)
   file.put_le32(crc.crc32(0, file[magic.size..]))
@@ -63,6 +76,11 @@ pub fn decode(file: [u8]) -> Index fails Unreadable {
 }
 
 pub fn Index.runs_of(self, question: Question) -> List<Run> fails Unreadable {
+  claim succeeds == (unpacked(question, @chain.size) is not none)
+  claim if succeeds {
+    result == unpacked(question, @chain.size) and runs.covers(result, 0, @chain.size)
+  }
+
   runs.unpack(question.packed, u32(question.answers.size), @chain.size) else fail :damaged
 }
 
@@ -70,13 +88,33 @@ pub fn Index.run_count(self) -> Int { @questions.sum(question => runs.count(ques
 
 // Returns each row's position in the chain.
 pub fn Index.positions(self) -> List<Size> {
+  claim result.size == @chain.size
+  claim every row, position in result {
+    position < @chain.size and @chain[position] == row and position == @position_of(row)
+  }
+
+  proof @chain_is_whole()
   var positions = List<Size>.filled(@chain.size, 0)
-  for position, row in @chain { positions[row] = position }
+  for position, row in @chain {
+    invariant positions.size == @chain.size and every p in 0..position { positions[@chain[p]] == p }
+
+    positions[row] = position
+  }
+
   positions
 }
 
 // Returns one village's answer to each question.
 pub fn Index.answers_of(self, row: Size) -> List<Text> fails Unreadable {
+  // They're that row's cells in the survey, wherever it is in the chain.
+  claim every given: Survey {
+    if @holds(given) {
+      succeeds
+        and result.size == given.columns.size
+        and every at, column in given.columns { result[at] == column.answers[column.cells[row]] }
+    }
+  }
+
   position = @positions()[row]
   parallel.map(@questions, question => {
     found = @runs_of(question)
@@ -85,12 +123,63 @@ pub fn Index.answers_of(self, row: Size) -> List<Text> fails Unreadable {
 }
 
 pub fn Index.to_survey(self) -> Survey fails Unreadable {
-  positions = @positions()
-  columns = parallel.map(@questions, question => {
-    by_position = runs.expand(@runs_of(question))
-    cells = positions.map(position => by_position[position])
-    Column { question: question.name, answers: question.answers, cells }
-  })
+  // It's the survey that the index was made from, whatever the chain.
+  claim every given: Survey {
+    if @holds(given) { succeeds and result == given }
+  }
 
+  positions = @positions()
+  columns = parallel.map(@questions, question => @unpack_column(question, positions))
   Survey { villages: @villages, columns }
+}
+
+fn Index.unpack_column(self, question: Question, positions: [Size]) -> Column fails Unreadable {
+  proved require positions.size == @chain.size
+    and every row, position in positions { @chain.get(position) == row }
+
+  claim every given: Column {
+    if is_packed(given, @chain, question) and given.cells.size == @chain.size {
+      succeeds and result == given
+    }
+  }
+
+  by_position = runs.expand(@runs_of(question))
+  cells = positions.map(position => by_position[position])
+  Column { question: question.name, answers: question.answers, cells }
+}
+
+// The rest of this file is only for the proofs.
+
+// Whether this is an index of the survey.
+pub spec fn Index.holds(self, survey: Survey) -> Bool {
+  @villages == survey.villages
+    and @questions.size == survey.columns.size
+    and every at, column in survey.columns { is_packed(column, @chain, @questions[at]) }
+}
+
+spec fn is_packed(column: Column, chain: [Size], question: Question) -> Bool {
+  question.name == column.question
+    and question.answers == column.answers
+    and unpacked(question, chain.size) is some(found)
+    and runs.covers(found, 0, chain.size)
+    and every position, row in chain { column.cells.get(row) == runs.answer_at(found, position) }
+}
+
+spec fn unpacked(question: Question, village_count: Int) -> List<Run>? {
+  runs.unpack(question.packed, try u32.of(question.answers.size), try Size.of(village_count))
+}
+
+pub spec fn Index.position_of(self, row: Int) -> Int {
+  @chain.find_where(each => each == row) else 0
+}
+
+pub proof fn Index.chain_is_whole(self) {
+  claim @chain.size == @villages.size and @chain.all_distinct(row => row) and @chain.size < 1 << 32
+  claim every row in @chain { row < @chain.size }
+  claim every position, row in @chain { @position_of(row) == position }
+  claim every row in 0..@chain.size {
+    0 <= @position_of(row) < @chain.size and @chain[@position_of(row)] == row
+  }
+
+  pigeonhole_in_range(@chain, row => row, 0, @chain.size)
 }

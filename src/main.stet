@@ -62,6 +62,13 @@ fn check_distinct(input: cli.File, out: cli.File) {
 }
 
 fn build(file: cli.File, out: cli.File) -> Text {
+  // What's saved is an index of the survey that was read.
+  claim before io.save(_, saved, _) {
+    any survey.parse(_) returned given {
+      any Index.encode(made) returned contents { contents == saved and made.holds(given) }
+    }
+  }
+
   check_distinct(file, out)
   given = read_text(file.text(), io.read(file.path()), text => survey.parse(text))
   arranged = chain.arrange(Distances(given))

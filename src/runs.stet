@@ -15,6 +15,9 @@ pub data Run { start: Size, end: Size, answer: AnswerId }
 pub fn find(cells: [AnswerId]) -> List<Run> {
   claim covers(result, 0, cells.size) and describes(result, cells)
   claim every k in 1..result.size { result[k - 1].answer != result[k].answer }
+  claim every position, cell in cells { answer_at(result, position) == cell } by {
+    each_position_has_a_run(result, cells.size)
+  }
 
   var runs = List<Run>(), start = 0
   for at in 0..cells.size {
@@ -53,6 +56,7 @@ pub fn unpack(packed: [u8], answer_count: u32, village_count: Size) -> List<Run>
 
   // Whatever the bytes are, it doesn't panic, and the runs are safe to use.
   claim never panics
+  claim terminates
   claim if result is some(found) {
     covers(found, 0, village_count) and every run in found { run.answer < answer_count }
   }
@@ -65,6 +69,7 @@ pub fn unpack(packed: [u8], answer_count: u32, village_count: Size) -> List<Run>
   var runs = List<Run>(), at = 0, start: Size = 0
   runs.reserve(packed.size)
   while at < packed.size {
+    decreases packed.size - at
     invariant covers(runs, 0, start) and every run in runs { run.answer < answer_count }
     invariant every given: List<Run> {
       if is_packing_of(packed, given, answer_count, 0, village_count) {
@@ -102,8 +107,22 @@ pub fn expand(runs: [Run]) -> List<AnswerId> {
     if covers(runs, 0, given.size) and describes(runs, given) { result == given }
   }
 
+  claim every end: Size {
+    if covers(runs, 0, end) {
+      result.size == end and every position, cell in result { cell == answer_at(runs, position) }
+    }
+  } by {
+    each_position_has_a_run(runs, end)
+  }
+
   var cells = List<AnswerId>()
   for at, run in runs {
+    invariant every end: Size {
+      if covers(runs, 0, end) {
+        cells.size == (if at == 0 { 0 } else { runs[at - 1].end }) and describes(runs[..at], cells)
+      }
+    }
+
     invariant every given: List<AnswerId> {
       if covers(runs, 0, given.size) and describes(runs, given) {
         cells.size == (if at == 0 { 0 } else { runs[at - 1].end }) and cells == given[..cells.size]
@@ -189,6 +208,11 @@ pub spec fn covers(runs: [Run], start: Int, end: Int) -> Bool {
     and runs[runs.size - 1].end == end
     and (every run in runs { start <= run.start < run.end <= end })
     and (every k in 1..runs.size { runs[k - 1].end == runs[k].start })
+}
+
+// The answer of the run that covers a position.
+pub spec fn answer_at(runs: [Run], position: Int) -> AnswerId {
+  runs.first_where(run => run.start <= position < run.end)?.answer else 0
 }
 
 spec fn describes(runs: [Run], cells: [AnswerId]) -> Bool {
@@ -301,5 +325,25 @@ proof fn starts_number_the_runs(blocks: [Block], runs: [Run], k: Int, position: 
     starts_number_the_runs(blocks, runs, k, position - 1)
   } else if k > 0 {
     starts_number_the_runs(blocks, runs, k - 1, position - 1)
+  }
+}
+
+// Each position is in exactly one run, whose answer it has.
+pub proof fn each_position_has_a_run(runs: [Run], end: Int) {
+  require covers(runs, 0, end)
+
+  claim every position in 0..end {
+    any run in runs { run.start <= position < run.end }
+  }
+
+  claim every run in runs {
+    every position in run.start..run.end { answer_at(runs, position) == run.answer }
+  }
+
+  runs_are_in_order(runs, end)
+  prove every k in 0..runs.size {
+    every position in 0..runs[k].end {
+      any run in runs { run.start <= position < run.end }
+    }
   }
 }

@@ -12,8 +12,10 @@ type Longitude = Text where is_degrees(it, 180.0)
 
 // `answers` has the question's distinct cells, and `cells` says which of them each village gave.
 pub data Column { question: Text, answers: List<Text>, cells: List<AnswerId> }
+  where every cell in cells { cell < answers.size }
 
 pub data Survey { villages: List<Village>, columns: List<Column> }
+  where every column in columns { column.cells.size == villages.size }
 
 // A mistake in a file that the user wrote.
 pub data Mistake { line: Int, message: Text }
