@@ -23,7 +23,7 @@ pub type Verdict = agree | differ | neither
 // Compares the forms of two answers to one question.
 pub fn compare(a: [Text], b: [Text]) -> Verdict {
   claim (result is :neither) == (a.size == 0 or b.size == 0)
-  claim (result is :agree) == any form in a { b.has(form) }
+  claim (result is :agree) == agree(a, b) and (result is :differ) == differ(a, b)
 
   if a.is_empty() or b.is_empty() { return :neither }
   if a.any(form => b.has(form)) { :agree } else { :differ }
@@ -59,3 +59,11 @@ pub fn Tally.agrees_more(self, other: Tally) -> Bool {
 pub fn Tally.differs_more(self, other: Tally) -> Bool {
   (@differed * other.agreed, @differed) > (other.differed * @agreed, other.differed)
 }
+
+// The rest of this file is only for the proofs.
+
+pub spec fn agree(a: [Text], b: [Text]) -> Bool {
+  any form in a { b.has(form) }
+}
+
+pub spec fn differ(a: [Text], b: [Text]) -> Bool { a.size > 0 and b.size > 0 and not agree(a, b) }

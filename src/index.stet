@@ -8,6 +8,7 @@
 import bytes { Bytes }
 import crc
 import parallel
+import ./answers
 import ./runs { Run }
 import ./survey { Column, Survey, Village }
 
@@ -76,9 +77,19 @@ pub fn decode(file: [u8]) -> Index fails Unreadable {
 }
 
 pub fn Index.runs_of(self, question: Question) -> List<Run> fails Unreadable {
-  claim succeeds == (unpacked(question, @chain.size) is not none)
+  claim succeeds == @can_read(question)
   claim if succeeds {
     result == unpacked(question, @chain.size) and runs.covers(result, 0, @chain.size)
+  }
+
+  claim if succeeds {
+    every run in result {
+      run.answer < question.answers.size and every position in run.start..run.end {
+        @cell_at(question, position) == question.answers[run.answer]
+      }
+    }
+  } by {
+    runs.each_position_has_a_run(result, @chain.size)
   }
 
   runs.unpack(question.packed, u32(question.answers.size), @chain.size) else fail :damaged
@@ -167,6 +178,31 @@ spec fn is_packed(column: Column, chain: [Size], question: Question) -> Bool {
 
 spec fn unpacked(question: Question, village_count: Int) -> List<Run>? {
   runs.unpack(question.packed, try u32.of(question.answers.size), try Size.of(village_count))
+}
+
+pub spec fn Index.can_read(self, question: Question) -> Bool {
+  unpacked(question, @chain.size) is not none
+}
+
+// The queries' claims are about these cells, and `cells_are_the_surveys` says what they are.
+pub spec fn Index.cell_at(self, question: Question, position: Int) -> Str {
+  found = unpacked(question, @chain.size) else return ""
+  question.answers.get(runs.answer_at(found, position)) else ""
+}
+
+pub spec fn Index.forms_at(self, question: Question, position: Int) -> [Text] {
+  answers.forms_in(@cell_at(question, position))
+}
+
+// The cell at a village's position is the one in its row of the survey.
+pub proof fn Index.cells_are_the_surveys(self, survey: Survey, question: Size, row: Size) {
+  require @holds(survey), question < survey.columns.size, row < survey.villages.size
+
+  claim @cell_at(@questions[question], @position_of(row))
+    == survey.columns[question].answers[survey.columns[question].cells[row]]
+  claim @can_read(@questions[question])
+
+  @chain_is_whole()
 }
 
 pub spec fn Index.position_of(self, row: Int) -> Int {

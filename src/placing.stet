@@ -1,7 +1,8 @@
 // Ranks the villages by how much they sound like a visitor.
 import csv
-import ./answers { Tally }
-import ./index { Index }
+import ./answers { Tally, Verdict }
+import ./index { Index, Question }
+import ./runs { Run }
 import ./survey { Mistake }
 
 const headings: List<Text> = ["question", "answer"]
@@ -43,9 +44,42 @@ pub fn unheard_forms(atlas: Index, reply: Reply) -> List<Text> {
 pub fn rank(atlas: Index, replies: [Reply], min_compared: Int) -> List<Match> {
   require min_compared >= 1
 
+  claim if every question in atlas.questions { atlas.can_read(question) } { succeeds }
+
+  // A village's tally counts the replies that it agrees with and those that it differs from.
+  claim if succeeds {
+    every each in result {
+      each.row < atlas.villages.size
+        and is_tally_at(atlas, replies, atlas.position_of(each.row), each.tally)
+    }
+  }
+
+  // It's listed once if there are enough of those, and otherwise not at all.
+  claim if succeeds {
+    result.all_distinct(each => each.row) and every row in 0..atlas.villages.size {
+      (any each in result { each.row == row })
+        == (agreements(atlas, replies, atlas.position_of(row))
+            + disagreements(atlas, replies, atlas.position_of(row))
+          >= min_compared)
+    }
+  }
+
   tallies = tally_by_position(atlas, replies)
   var matches = List<Match>()
   for row, position in atlas.positions() {
+    invariant every each in matches {
+      each.row < row
+        and each.tally.compared() >= min_compared
+        and each.tally == tallies[atlas.position_of(each.row)]
+    }
+
+    invariant matches.all_distinct(each => each.row)
+    invariant every earlier in 0..row {
+      if tallies[atlas.position_of(earlier)].compared() >= min_compared {
+        any each in matches { each.row == earlier }
+      }
+    }
+
     tally = tallies[position]
     if tally.compared() >= min_compared { matches.push(Match { row, tally }) }
   }
@@ -57,21 +91,120 @@ pub fn rank(atlas: Index, replies: [Reply], min_compared: Int) -> List<Match> {
 // A run takes two steps however long it is: its verdict is counted where it starts, and taken back
 // where it ends. A running total then gives each position's tally.
 fn tally_by_position(atlas: Index, replies: [Reply]) -> List<Tally> {
+  claim if succeeds {
+    result.size == atlas.chain.size
+      and every position, tally in result { is_tally_at(atlas, replies, position, tally) }
+  }
+
   var changes = List.filled(atlas.chain.size + 1, Tally {})
-  for reply in replies {
-    question = atlas.questions[reply.question]
-    verdicts = question.answers.map(cell => answers.compare(reply.forms, answers.forms_in(cell)))
-    for run in atlas.runs_of(question) {
-      changes[run.start].count(verdicts[run.answer])
-      changes[run.end].count(verdicts[run.answer], times: -1)
+  for at, reply in replies {
+    invariant changes.size == atlas.chain.size + 1
+    invariant every position in 0..atlas.chain.size {
+      agreed_up_to(changes, position) == agreements(atlas, replies[..at], position)
+        and differed_up_to(changes, position) == disagreements(atlas, replies[..at], position)
     }
+
+    count_reply(atlas, atlas.questions[reply.question], reply.forms, edit changes)
   }
 
   var total = Tally {}, tallies = List<Tally>()
-  for change in changes[..atlas.chain.size] {
+  for at, change in changes[..atlas.chain.size] {
+    invariant total.agreed == agreed_up_to(changes, at - 1)
+      and total.differed == differed_up_to(changes, at - 1)
+    invariant tallies.size == at
+      and every position, tally in tallies { is_tally_at(atlas, replies, position, tally) }
+
     total.add(change)
     tallies.push(total)
   }
 
   tallies
+}
+
+fn count_reply(atlas: Index, question: Question, forms: [Text], edit changes: List<Tally>) {
+  proved require changes.size == atlas.chain.size + 1
+
+  claim changes.size == old changes.size
+  claim if succeeds {
+    every position in 0..atlas.chain.size {
+      is_counted(old changes, changes, position, forms, atlas.forms_at(question, position))
+    }
+  }
+
+  verdicts = question.answers.map(cell => answers.compare(forms, answers.forms_in(cell)))
+  found = atlas.runs_of(question)
+  for at, run in found {
+    spec done = if at == 0 { 0 } else { found[at - 1].end }
+
+    invariant changes.size == old changes.size
+    invariant every position in 0..atlas.chain.size {
+      is_counted(
+        old changes,
+        changes,
+        position,
+        forms,
+        if position < done { atlas.forms_at(question, position) } else { [] },
+      )
+    }
+
+    count_run(run, verdicts[run.answer], edit changes)
+  }
+}
+
+fn count_run(run: Run, verdict: Verdict, edit changes: List<Tally>) {
+  proved require run.start < run.end < changes.size
+
+  claim changes.size == old changes.size
+  claim every position in 0..changes.size {
+    agreed_up_to(changes, position)
+      == agreed_up_to(old changes, position)
+        + Int(verdict is :agree and run.start <= position < run.end)
+  }
+
+  claim every position in 0..changes.size {
+    differed_up_to(changes, position)
+      == differed_up_to(old changes, position)
+        + Int(verdict is :differ and run.start <= position < run.end)
+  }
+
+  changes[run.start].count(verdict)
+  changes[run.end].count(verdict, times: -1)
+}
+
+// The rest of this file is only for the proofs.
+
+spec fn is_tally_at(atlas: Index, replies: [Reply], position: Int, tally: Tally) -> Bool {
+  tally.agreed == agreements(atlas, replies, position)
+    and tally.differed == disagreements(atlas, replies, position)
+}
+
+spec fn agreements(atlas: Index, replies: [Reply], position: Int) -> Int {
+  replies.count(
+    reply => atlas.questions.get(reply.question) is some(question)
+      and answers.agree(reply.forms, atlas.forms_at(question, position))
+  )
+}
+
+spec fn disagreements(atlas: Index, replies: [Reply], position: Int) -> Int {
+  replies.count(
+    reply => atlas.questions.get(reply.question) is some(question)
+      and answers.differ(reply.forms, atlas.forms_at(question, position))
+  )
+}
+
+spec fn agreed_up_to(changes: [Tally], position: Int) -> Int {
+  if not 0 <= position < changes.size { return 0 }
+  agreed_up_to(changes, position - 1) + changes[position].agreed
+}
+
+spec fn differed_up_to(changes: [Tally], position: Int) -> Int {
+  if not 0 <= position < changes.size { return 0 }
+  differed_up_to(changes, position - 1) + changes[position].differed
+}
+
+// Whether the running total at a position has grown by the verdict on two answers.
+spec fn is_counted(before: [Tally], after: [Tally], position: Int, a: [Text], b: [Text]) -> Bool {
+  agreed_up_to(after, position) == agreed_up_to(before, position) + Int(answers.agree(a, b))
+    and differed_up_to(after, position)
+      == differed_up_to(before, position) + Int(answers.differ(a, b))
 }
