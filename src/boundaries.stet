@@ -12,29 +12,121 @@ pub data Boundary { border: Border, tally: Tally }
 
 // Compares the two sides of each border on these questions.
 pub fn measure(atlas: Index, borders: [Border], questions: [Question]) -> List<Boundary> {
+  claim if every question in questions { atlas.can_read(question) } { succeeds }
+
+  // A border's tally counts the questions on which its villages agree, and those where they differ.
+  claim if succeeds {
+    result.size == borders.size and every at, border in borders {
+      identical(result[at].border, border)
+        and is_tally(
+          atlas,
+          questions,
+          atlas.position_of(border.a),
+          atlas.position_of(border.b),
+          result[at].tally,
+        )
+    }
+  }
+
   positions = atlas.positions()
   pairs = borders.map(border => (positions[border.a], positions[border.b]))
-  tallies = parallel.fold(
-    questions.size,
+  starts = List<Size>.filled_by(parts + 1, part => part * questions.size / parts)
+  by_part = parallel.filled_by(
     parts,
-    List.filled(pairs.size, Tally {}),
-    (edit totals, at) => count_question(atlas, questions[at], pairs, edit totals),
-    (edit totals, take part) => {
-      for at, tally in part { totals[at].add(tally) }
-    },
+    part => count_questions(atlas, questions[starts[part]..starts[part + 1]], pairs),
   )
+  var totals = List.filled(pairs.size, Tally {})
+  for part, tallies in by_part {
+    invariant are_tallies(atlas, questions[..starts[part]], pairs, totals)
 
-  List.filled_by(borders.size, at => Boundary { border: borders[at], tally: tallies[at] })
+    prove are_tallies(atlas, questions[starts[part]..starts[part + 1]], pairs, tallies)
+    spec before = totals
+    add_tallies(edit totals, tallies)
+    proof tallies_add_up(
+      atlas,
+      questions[..starts[part]],
+      questions[starts[part]..starts[part + 1]],
+      pairs,
+      before,
+      tallies,
+      totals,
+    )
+    prove questions[..starts[part]] + questions[starts[part]..starts[part + 1]]
+      == questions[..starts[part + 1]]
+  }
+
+  prove questions[..starts[parts]] == questions
+  prove are_tallies(atlas, questions, pairs, totals)
+  prove every at, border in borders {
+    pairs[at].0 == atlas.position_of(border.a) and pairs[at].1 == atlas.position_of(border.b)
+  }
+
+  List.filled_by(borders.size, at => Boundary { border: borders[at], tally: totals[at] })
+}
+
+fn add_tallies(edit totals: [Tally], more: [Tally]) {
+  proved require totals.size == more.size
+  claim is_sum(old totals, more, totals)
+
+  for at, tally in more { totals[at].add(tally) }
+}
+
+// Returns a tally for each pair of positions.
+fn count_questions(atlas: Index, questions: [Question], pairs: [(Size, Size)]) -> List<Tally> {
+  proved require every pair in pairs { pair.0 < atlas.chain.size and pair.1 < atlas.chain.size }
+
+  claim if every question in questions { atlas.can_read(question) } { succeeds }
+  claim if succeeds { are_tallies(atlas, questions, pairs, result) }
+
+  var tallies = List.filled(pairs.size, Tally {})
+  for at, question in questions {
+    invariant are_tallies(atlas, questions[..at], pairs, tallies)
+
+    spec before = tallies
+    count_question(atlas, question, pairs, edit tallies)
+    proof one_more_question(atlas, questions, at, pairs, before, tallies)
+  }
+
+  tallies
 }
 
 // Adds a verdict to the tally of each pair of positions.
 fn count_question(atlas: Index, question: Question, pairs: [(Size, Size)], edit tallies: [Tally]) {
+  proved require tallies.size == pairs.size
+  proved require every pair in pairs { pair.0 < atlas.chain.size and pair.1 < atlas.chain.size }
+
+  claim succeeds == atlas.can_read(question)
+  claim if succeeds {
+    every at, pair in pairs {
+      is_counted(atlas, question, pair, (old tallies)[at], tallies[at])
+    }
+  }
+
   forms = question.answers.map(answers.forms_in)
   found = atlas.runs_of(question)
   finder = Finder(found)
+  proof runs.each_position_has_a_run(found, atlas.chain.size)
+  prove every position in 0..atlas.chain.size {
+    0 <= finder.run_at(position) < found.size
+      and question.answers[found[finder.run_at(position)].answer]
+        == atlas.cell_at(question, position)
+  } by {
+    if found.find_where(run => run.start <= position < run.end) is some(k) {
+      prove finder.run_at(position) == k
+    }
+  }
+
   for at, (a, b) in pairs {
+    invariant every k in 0..at {
+      is_counted(atlas, question, pairs[k], (old tallies)[k], tallies[k])
+    }
+
+    invariant every k in at..pairs.size { tallies[k] == (old tallies)[k] }
+
     first = found[finder.run_at(a)].answer
     second = found[finder.run_at(b)].answer
+    prove question.answers[first] == atlas.cell_at(question, a)
+    prove question.answers[second] == atlas.cell_at(question, b)
     tallies[at].count(answers.compare(forms[first], forms[second]))
   }
 }
@@ -43,7 +135,101 @@ fn count_question(atlas: Index, question: Question, pairs: [(Size, Size)], edit 
 pub fn rank(boundaries: [Boundary], min_compared: Int) -> List<Boundary> {
   require min_compared >= 1
 
+  claim is_permutation(
+    result,
+    boundaries.filter(each => each.tally.agreed + each.tally.differed >= min_compared),
+  )
+
   var ranked = boundaries.filter(boundary => boundary.tally.compared() >= min_compared)
   ranked.sort_with((a, b) => a.tally.differs_more(b.tally))
   ranked
+}
+
+// The rest of this file is only for the proofs.
+
+// Whether this is the tally of the villages at two positions.
+spec fn is_tally(atlas: Index, questions: [Question], a: Int, b: Int, tally: Tally) -> Bool {
+  tally.agreed == questions.count(each => agree_on(atlas, each, a, b))
+    and tally.differed == questions.count(each => differ_on(atlas, each, a, b))
+}
+
+spec fn agree_on(atlas: Index, question: Question, a: Int, b: Int) -> Bool {
+  opaque
+  answers.agree(atlas.forms_at(question, a), atlas.forms_at(question, b))
+}
+
+spec fn differ_on(atlas: Index, question: Question, a: Int, b: Int) -> Bool {
+  opaque
+  answers.differ(atlas.forms_at(question, a), atlas.forms_at(question, b))
+}
+
+spec fn are_tallies(
+  atlas: Index,
+  questions: [Question],
+  pairs: [(Size, Size)],
+  tallies: [Tally],
+) -> Bool {
+  tallies.size == pairs.size
+    and every at, pair in pairs { is_tally(atlas, questions, pair.0, pair.1, tallies[at]) }
+}
+
+// Whether a pair's tally has grown by the verdict on one question.
+spec fn is_counted(
+  atlas: Index,
+  question: Question,
+  pair: (Size, Size),
+  before: Tally,
+  after: Tally,
+) -> Bool {
+  after.agreed == before.agreed + Int(agree_on(atlas, question, pair.0, pair.1))
+    and after.differed == before.differed + Int(differ_on(atlas, question, pair.0, pair.1))
+}
+
+spec fn is_sum(first: [Tally], second: [Tally], totals: [Tally]) -> Bool {
+  first.size == second.size == totals.size and every at, total in totals {
+    total.agreed == first[at].agreed + second[at].agreed
+      and total.differed == first[at].differed + second[at].differed
+  }
+}
+
+proof fn tallies_add_up(
+  atlas: Index,
+  some_questions: [Question],
+  others: [Question],
+  pairs: [(Size, Size)],
+  first: [Tally],
+  second: [Tally],
+  totals: [Tally],
+) {
+  require are_tallies(atlas, some_questions, pairs, first),
+    are_tallies(atlas, others, pairs, second),
+    is_sum(first, second, totals)
+
+  claim are_tallies(atlas, some_questions + others, pairs, totals)
+}
+
+proof fn one_more_question(
+  atlas: Index,
+  questions: [Question],
+  at: Int,
+  pairs: [(Size, Size)],
+  before: [Tally],
+  after: [Tally],
+) {
+  require 0 <= at < questions.size,
+    are_tallies(atlas, questions[..at], pairs, before),
+    after.size == pairs.size
+  require every k, pair in pairs { is_counted(atlas, questions[at], pair, before[k], after[k]) }
+
+  claim are_tallies(atlas, questions[..at + 1], pairs, after)
+
+  prove every k, pair in pairs {
+    is_tally(atlas, questions[..at + 1], pair.0, pair.1, after[k])
+  } by {
+    prove is_counted(atlas, questions[at], pair, before[k], after[k])
+    prove is_tally(atlas, questions[..at], pair.0, pair.1, before[k])
+    prove identical(questions[..at + 1], questions[..at] + [questions[at]])
+    count_join(questions[..at], [questions[at]], each => agree_on(atlas, each, pair.0, pair.1))
+    count_join(questions[..at], [questions[at]], each => differ_on(atlas, each, pair.0, pair.1))
+  }
 }

@@ -186,6 +186,8 @@ pub spec fn Index.can_read(self, question: Question) -> Bool {
 
 // The queries' claims are about these cells, and `cells_are_the_surveys` says what they are.
 pub spec fn Index.cell_at(self, question: Question, position: Int) -> Str {
+  opaque
+
   found = unpacked(question, @chain.size) else return ""
   question.answers.get(runs.answer_at(found, position)) else ""
 }

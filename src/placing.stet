@@ -91,6 +91,7 @@ pub fn rank(atlas: Index, replies: [Reply], min_compared: Int) -> List<Match> {
 // A run takes two steps however long it is: its verdict is counted where it starts, and taken back
 // where it ends. A running total then gives each position's tally.
 fn tally_by_position(atlas: Index, replies: [Reply]) -> List<Tally> {
+  claim if every question in atlas.questions { atlas.can_read(question) } { succeeds }
   claim if succeeds {
     result.size == atlas.chain.size
       and every position, tally in result { is_tally_at(atlas, replies, position, tally) }
@@ -105,6 +106,7 @@ fn tally_by_position(atlas: Index, replies: [Reply]) -> List<Tally> {
     }
 
     count_reply(atlas, atlas.questions[reply.question], reply.forms, edit changes)
+    prove identical(replies[..at + 1], replies[..at] + [reply])
   }
 
   var total = Tally {}, tallies = List<Tally>()
@@ -124,7 +126,7 @@ fn tally_by_position(atlas: Index, replies: [Reply]) -> List<Tally> {
 fn count_reply(atlas: Index, question: Question, forms: [Text], edit changes: List<Tally>) {
   proved require changes.size == atlas.chain.size + 1
 
-  claim changes.size == old changes.size
+  claim succeeds == atlas.can_read(question) and changes.size == old changes.size
   claim if succeeds {
     every position in 0..atlas.chain.size {
       is_counted(old changes, changes, position, forms, atlas.forms_at(question, position))
