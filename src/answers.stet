@@ -52,12 +52,16 @@ pub fn Tally.add(edit self, other: Tally) {
 
 // Whether the share of agreements is higher, or is the same and comes from more of them.
 pub fn Tally.agrees_more(self, other: Tally) -> Bool {
-  (@agreed * other.differed, @agreed) > (other.agreed * @differed, other.agreed)
+  claim result == is_closer(self, other)
+
+  (i128(@agreed) * other.differed, @agreed) > (i128(other.agreed) * @differed, other.agreed)
 }
 
 // The same, for disagreements.
 pub fn Tally.differs_more(self, other: Tally) -> Bool {
-  (@differed * other.agreed, @differed) > (other.differed * @agreed, other.differed)
+  claim result == is_sharper(self, other)
+
+  (i128(@differed) * other.agreed, @differed) > (i128(other.differed) * @agreed, other.differed)
 }
 
 // The rest of this file is only for the proofs.
@@ -67,3 +71,37 @@ pub spec fn agree(a: [Text], b: [Text]) -> Bool {
 }
 
 pub spec fn differ(a: [Text], b: [Text]) -> Bool { a.size > 0 and b.size > 0 and not agree(a, b) }
+
+pub spec fn is_closer(a: Tally, b: Tally) -> Bool {
+  outranks(a.agreed, a.agreed + a.differed, b.agreed, b.agreed + b.differed)
+}
+
+pub spec fn is_sharper(a: Tally, b: Tally) -> Bool {
+  outranks(a.differed, a.agreed + a.differed, b.differed, b.agreed + b.differed)
+}
+
+// Whether `count` out of `total` is a higher share than the other, or the same share of more.
+spec fn outranks(count: Int, total: Int, other_count: Int, other_total: Int) -> Bool {
+  count * other_total > other_count * total
+    or (count * other_total == other_count * total and count > other_count)
+}
+
+// Tallies can be sorted, as long as each has compared something.
+pub proof fn tallies_are_ordered(a: Tally, b: Tally, c: Tally) {
+  require every tally in [a, b, c] { tally.agreed + tally.differed > 0 }
+
+  claim if is_closer(a, c) { is_closer(a, b) or is_closer(b, c) }
+  claim if is_sharper(a, c) { is_sharper(a, b) or is_sharper(b, c) }
+
+  (of_a, of_b, of_c) = (a.agreed + a.differed, b.agreed + b.differed, c.agreed + c.differed)
+  shares_are_ordered(a.agreed, of_a, b.agreed, of_b, c.agreed, of_c)
+  shares_are_ordered(a.differed, of_a, b.differed, of_b, c.differed, of_c)
+}
+
+proof fn shares_are_ordered(a: Int, of_a: Int, b: Int, of_b: Int, c: Int, of_c: Int) {
+  require of_a > 0, of_b > 0, of_c > 0
+
+  claim if outranks(a, of_a, c, of_c) { outranks(a, of_a, b, of_b) or outranks(b, of_b, c, of_c) }
+
+  prove (a * of_c - c * of_a) * of_b == (a * of_b - b * of_a) * of_c + (b * of_c - c * of_b) * of_a
+}

@@ -140,7 +140,21 @@ pub fn rank(boundaries: [Boundary], min_compared: Int) -> List<Boundary> {
     boundaries.filter(each => each.tally.agreed + each.tally.differed >= min_compared),
   )
 
+  claim result.sorted((a, b) => answers.is_sharper(a.tally, b.tally))
+
   var ranked = boundaries.filter(boundary => boundary.tally.compared() >= min_compared)
+  prove every a in ranked {
+    every b in ranked {
+      every c in ranked {
+        not answers.is_sharper(a.tally, c.tally)
+          or answers.is_sharper(a.tally, b.tally)
+          or answers.is_sharper(b.tally, c.tally)
+      }
+    }
+  } by {
+    answers.tallies_are_ordered(a.tally, b.tally, c.tally)
+  }
+
   ranked.sort_with((a, b) => a.tally.differs_more(b.tally))
   ranked
 }

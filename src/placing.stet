@@ -64,6 +64,8 @@ pub fn rank(atlas: Index, replies: [Reply], min_compared: Int) -> List<Match> {
     }
   }
 
+  claim if succeeds { result.sorted((a, b) => answers.is_closer(a.tally, b.tally)) }
+
   tallies = tally_by_position(atlas, replies)
   var matches = List<Match>()
   for row, position in atlas.positions() {
@@ -82,6 +84,18 @@ pub fn rank(atlas: Index, replies: [Reply], min_compared: Int) -> List<Match> {
 
     tally = tallies[position]
     if tally.compared() >= min_compared { matches.push(Match { row, tally }) }
+  }
+
+  prove every a in matches {
+    every b in matches {
+      every c in matches {
+        not answers.is_closer(a.tally, c.tally)
+          or answers.is_closer(a.tally, b.tally)
+          or answers.is_closer(b.tally, c.tally)
+      }
+    }
+  } by {
+    answers.tallies_are_ordered(a.tally, b.tally, c.tally)
   }
 
   matches.sort_with((a, b) => a.tally.agrees_more(b.tally))
