@@ -3,6 +3,8 @@ import unicode
 
 // Returns the forms in a cell such as "Bätzi | Bütschgi". There are none if it's unanswered.
 pub fn forms_in(cell: Str) -> List<Text> {
+  claim result.all_distinct(form => form)
+
   var forms = List<Text>()
   for piece in cell.split('|') {
     form = normalize(piece)
