@@ -4,6 +4,7 @@
 // total is the length of a path through the villages, and reversing a stretch changes only the two
 // links at its ends.
 import ./distances { Distances, Pair }
+import ./survey { Survey }
 
 // The rows in their new order, and the total number of runs after each stage.
 pub data Chain { rows: List<Size>, survey_runs: Int, linked_runs: Int, runs: Int, reversals: Int }
@@ -20,6 +21,7 @@ pub fn arrange(distances: Distances) -> Chain {
   // No reversal is left that would save a run.
   claim is_settled(distances, result.rows)
   claim result.runs == total_runs(distances, result.rows)
+  claim result.survey_runs == total_runs(distances, range_list(0, distances.village_count()))
 
   var rows = List<Size>.filled_by(distances.village_count(), row => row)
   survey_runs = count_runs(distances, rows)
@@ -149,6 +151,21 @@ fn runs_saved(distances: Distances, rows: [Size], start: Size, end: Size) -> Int
 }
 
 // The rest of this file is only for the proofs.
+
+// In any order of villages, the total that the claims above use is the number of runs in the
+// survey.
+pub proof fn total_is_the_surveys(distances: Distances, survey: Survey, rows: [Int]) {
+  require distances.measures(survey),
+    rows.size > 0,
+    every row in rows { 0 <= row < survey.villages.size }
+
+  claim total_runs(distances, rows) == survey.runs_in_order(rows)
+
+  survey.last_row_adds_runs(rows)
+  if rows.size > 1 {
+    total_is_the_surveys(distances, survey, rows[..rows.size - 1])
+  }
+}
 
 spec fn total_runs(distances: Distances, rows: [Int]) -> Int {
   distances.question_count + breaks_along(distances, rows)

@@ -1,5 +1,4 @@
 import ./samples { Sample }
-import ./survey { Survey }
 
 // Counts the runs in the survey's own cells.
 fn plain_runs(given: Survey, rows: [Size]) -> Int {

@@ -46,6 +46,15 @@ pub fn Distances.village_count(self) -> Size { @pairs.size }
 
 pub fn Distances.between(self, a: Size, b: Size) -> Pair { @pairs[max(a, b)][min(a, b)] }
 
+// For proofs, whether the breaks are the survey's.
+pub spec fn Distances.measures(self, survey: Survey) -> Bool {
+  @question_count == survey.columns.size
+    and @pairs.size == survey.villages.size
+    and every a in 0..@pairs.size {
+      every b in 0..@pairs.size { @breaks(a, b) == survey.differences(a, b) }
+    }
+}
+
 // For proofs, the breaks between any two numbers, whether they're rows or not.
 pub spec fn Distances.breaks(self, a: Int, b: Int) -> Int {
   claim result >= 0

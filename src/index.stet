@@ -39,15 +39,22 @@ fn has_each_row_once(chain: [Size], village_count: Size) -> Bool {
 
 pub fn Index.new(survey: Survey, take chain: List<Size>) -> Index {
   claim result.holds(survey) and result.chain == old chain
+  claim result.run_count() == survey.runs_in_order(result.chain)
 
   questions = parallel.map(survey.columns, column => pack_column(column, chain))
+  prove every at, column in survey.columns {
+    runs.count(questions[at].packed) == column.runs_in_order(chain)
+  }
+
   Index { villages: survey.villages, chain, questions }
 }
 
 fn pack_column(column: Column, chain: [Size]) -> Question {
   claim if chain.size < 1 << 32 { is_packed(column, chain, result) }
+  claim runs.count(result.packed) == column.runs_in_order(chain)
 
   cells = chain.map(row => column.cells[row])
+  prove cells == chain.map(row => column.answer_of(row))
   found = runs.find(cells)
   packed = runs.pack(found, u32(column.answers.size))
   prove if 0 < column.answers.size and chain.size < 1 << 32 {

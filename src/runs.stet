@@ -15,6 +15,7 @@ pub data Run { start: Size, end: Size, answer: AnswerId }
 pub fn find(cells: [AnswerId]) -> List<Run> {
   claim covers(result, 0, cells.size) and describes(result, cells)
   claim every k in 1..result.size { result[k - 1].answer != result[k].answer }
+  claim result.size == runs_in(cells)
   claim every position, cell in cells { answer_at(result, position) == cell } by {
     each_position_has_a_run(result, cells.size)
   }
@@ -24,6 +25,8 @@ pub fn find(cells: [AnswerId]) -> List<Run> {
     invariant 0 <= start <= at and (at < cells.size or start == at)
     invariant covers(runs, 0, start) and describes(runs, cells)
     invariant at == cells.size or runs.size == 0 or runs[runs.size - 1].answer != cells[at]
+    invariant runs.size
+      == (if at == cells.size { runs_in(cells) } else { runs_in(cells[..at + 1]) - 1 })
 
     if at + 1 == cells.size or cells[at + 1] != cells[at] {
       runs.push(Run { start, end: at + 1, answer: cells[at] })
@@ -39,6 +42,7 @@ pub fn pack(runs: [Run], answer_count: u32) -> List<u8> {
 
   claim never panics
   claim result == packed_form(runs, answer_count)
+  claim count(result) == runs.size by { each_run_ends_once(runs, answer_count) }
 
   var packed = List<u8>()
   for at, run in runs {
@@ -210,6 +214,13 @@ pub spec fn covers(runs: [Run], start: Int, end: Int) -> Bool {
     and (every k in 1..runs.size { runs[k - 1].end == runs[k].start })
 }
 
+// There's a run for the first cell, and another for each that isn't like the one before it.
+pub spec fn runs_in(cells: [AnswerId]) -> Int {
+  if cells.size < 2 { return cells.size }
+  last = cells.size - 1
+  runs_in(cells[..last]) + Int(cells[last - 1] != cells[last])
+}
+
 // The answer of the run that covers a position.
 pub spec fn answer_at(runs: [Run], position: Int) -> AnswerId {
   runs.first_where(run => run.start <= position < run.end)?.answer else 0
@@ -259,6 +270,23 @@ proof fn first_run_reads_back(packed: [u8], runs: [Run], answer_count: u32, star
   require packed.size > 0, is_packing_of(packed, runs, answer_count, start, end)
 
   claim begins_with_run(packed, runs, answer_count, start, end)
+}
+
+proof fn each_run_ends_once(runs: [Run], answer_count: u32) {
+  claim packed_form(runs, answer_count).count(byte => byte < 0x80) == runs.size
+
+  if runs.size > 0 {
+    a_number_ends_once(code_of(runs[0], answer_count))
+    each_run_ends_once(runs[1..], answer_count)
+  }
+}
+
+proof fn a_number_ends_once(code: Int) {
+  require code >= 0
+
+  claim leb128.encoding(code).count(byte => byte < 0x80) == 1
+
+  if code >= 128 { a_number_ends_once(code / 128) }
 }
 
 // No two runs overlap, so a position has only one.

@@ -153,3 +153,55 @@ pub fn Survey.to_csv(self) -> Text {
 
   writer.take_text()
 }
+
+// The rest of this file is only for the proofs.
+
+// The total number of runs, with the villages in this order.
+pub spec fn Survey.runs_in_order(self, rows: [Int]) -> Int {
+  @columns.sum(column => column.runs_in_order(rows))
+}
+
+pub spec fn Column.runs_in_order(self, rows: [Int]) -> Int {
+  runs.runs_in(rows.map(row => @answer_of(row)))
+}
+
+// The number of questions on which two rows have different cells.
+pub spec fn Survey.differences(self, a: Int, b: Int) -> Int {
+  @columns.count(column => column.answer_of(a) != column.answer_of(b))
+}
+
+pub spec fn Column.answer_of(self, row: Int) -> AnswerId { @cells.get(row) else 0 }
+
+// The first village starts a run in each question, and each later one starts another wherever it
+// differs from the one before it.
+pub proof fn Survey.last_row_adds_runs(self, rows: [Int]) {
+  require rows.size > 0
+
+  claim @runs_in_order(rows)
+    == if rows.size == 1 {
+      @columns.size
+    } else {
+      @runs_in_order(rows[..rows.size - 1]) + @differences(rows[rows.size - 2], rows[rows.size - 1])
+    }
+
+  if rows.size > 1 {
+    columns_add_runs(@columns, rows)
+  } else {
+    prove every column in @columns { column.runs_in_order(rows) == 1 }
+  }
+}
+
+proof fn columns_add_runs(columns: [Column], rows: [Int]) {
+  require rows.size > 1
+
+  claim columns.sum(column => column.runs_in_order(rows))
+    == columns.sum(column => column.runs_in_order(rows[..rows.size - 1])) + columns.count(
+      column => column.answer_of(rows[rows.size - 2]) != column.answer_of(rows[rows.size - 1])
+    )
+
+  if columns.last() is some(last) {
+    columns_add_runs(columns[..columns.size - 1], rows)
+    prove rows.map(row => last.answer_of(row))[..rows.size - 1]
+      == rows[..rows.size - 1].map(row => last.answer_of(row))
+  }
+}
