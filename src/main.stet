@@ -10,7 +10,7 @@ import ./index { Index, Unreadable }
 import ./land { Land }
 import ./placing
 import ./reports { Unknown }
-import ./survey { Mistake }
+import ./survey { Mistake, Survey }
 
 // Packs a dialect survey as runs, and answers questions from them.
 type Command =
@@ -45,6 +45,9 @@ Draw is cli.Cli { question as "-q --question NAME" }
 Ranking is cli.Cli
 Build is cli.Cli { out as "-o --out INDEX" }
 
+// No other command changes a file.
+claim never uses files except [files.read, build]
+
 // Something that's wrong with the files or names that the user gave.
 type Refusal { message: Text }
 
@@ -56,29 +59,52 @@ fn read_text<T>(name: Str, contents: [u8], parse: fn(Str) -> T fails Mistake) ->
 }
 
 fn check_distinct(input: cli.File, out: cli.File) {
+  claim if succeeds { io.is_same_file(input.path(), out.path()) returned false }
+
   if io.is_same_file(input.path(), out.path()) {
     fail Refusal { message: "--out would overwrite {input.text()}" }
   }
 }
 
 fn build(file: cli.File, out: cli.File) -> Text {
-  // What's saved is an index of the survey that was read.
+  // What's saved is an index of the survey that was read. It keeps the survey's order, or has fewer
+  // runs than that would.
   claim before io.save(_, saved, _) {
     any survey.parse(_) returned given {
-      any Index.encode(made) returned contents { contents == saved and made.holds(given) }
+      any Index.encode(made) returned contents {
+        contents == saved and made.holds(given) and earns_its_order(made, given)
+      }
     }
   }
 
+  // It's saved in one step, and only after checking that this won't replace the survey.
+  claim before io.save(path, _, is_durable) {
+    is_durable and path == out.path() and check_distinct(file, out) returned _
+  }
+
+  claim io.save.calls.size <= 1
+  claim never uses files except [files.read, io.save]
+
   check_distinct(file, out)
   given = read_text(file.text(), io.read(file.path()), text => survey.parse(text))
-  arranged = chain.arrange(Distances(given))
+  distances = Distances(given)
+  arranged = chain.arrange(distances)
   atlas = Index(given, arranged.rows)
+  proof chain.total_is_the_surveys(distances, given, arranged.rows)
+  proof chain.total_is_the_surveys(distances, given, range_list(0, given.villages.size))
 
-  // The chain's proofs count runs by the distances, which are only tested.
+  // The claims of `Distances.new`, `arrange` and `Index.new` say that these agree, but it costs
+  // little to check.
   if atlas.run_count() != arranged.runs { panic("the distances disagree with the packed runs") }
   encoded = atlas.encode()
   io.save(out.path(), encoded)
   reports.built(given, arranged, encoded.size)
+}
+
+spec fn earns_its_order(atlas: Index, given: Survey) -> Bool {
+  survey_order = range_list(0, given.villages.size)
+  atlas.chain == survey_order
+    or given.runs_in_order(atlas.chain) < given.runs_in_order(survey_order)
 }
 
 fn list_boundaries(atlas: Index, ranking: Ranking) -> Text {
