@@ -67,3 +67,28 @@ test "gaps make villages neither more nor less similar" {
   expect link_similar(Distances(survey_of(["aa..", "ab..", "aabb"])), [0, 1, 2]) == [0, 2, 1]
   expect link_similar(Distances(survey_of(["aaaa", "....", "abbb"])), [0, 1, 2]) == [0, 2, 1]
 }
+
+// The share of identical cells among the questions that both answered, or -1 if there are none.
+fn plain_likeness(given: Survey, a: Size, b: Size) -> F64 {
+  var compared = 0.0, identical = 0.0
+  for question in 0..given.columns.size {
+    (first, second) = (samples.cell(given, a, question), samples.cell(given, b, question))
+    if first.is_blank() or second.is_blank() { continue }
+    compared += 1.0
+    if first == second { identical += 1.0 }
+  }
+
+  if compared == 0.0 { -1.0 } else { identical / compared }
+}
+
+test "linking starts at the first village, and always goes to the most similar one left" (
+  sample: Sample,
+) {
+  given = sample.survey()
+  rows = link_similar(Distances(given), List<Size>.filled_by(sample.villages, row => row))
+  expect rows[0] == 0
+  for next in 1..rows.size {
+    chosen = plain_likeness(given, rows[next - 1], rows[next])
+    expect rows[next..].all(row => plain_likeness(given, rows[next - 1], row) <= chosen)
+  }
+}

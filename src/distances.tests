@@ -29,6 +29,10 @@ test "at the edges of a word and of a block" {
   expect_plain_pairs(samples.random_survey(7, 6, each(63, 64, 65, 255, 256, 257, 600)))
 }
 
+test "at the edges of the villages that are sliced together" {
+  expect_plain_pairs(samples.random_survey(7, each(31, 32, 33, 70), 5))
+}
+
 test "with more answers than a byte can number" {
   var text = "village,latitude,longitude,q"
   for row in 0..260 { text.add("\nv{row},47,8,form{row % 258}") }
