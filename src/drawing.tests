@@ -212,3 +212,51 @@ test "up to 100 villages have their names printed, and all have tooltips" {
   expect pieces(drawn, "text-anchor='middle'>", "</text>")
     == if count == 100 { tooltips } else { [] }
 }
+
+test "a name is printed at its village's dot, and the land is cut off at the reach" {
+  drawn = map(line_index(), none)
+  for village in ["A&amp;B", "C", "D", "E"] {
+    [label] = pieces(drawn, "<text", "</text>").filter(text => text.ends_with(">{village}"))
+      else panic("{village} doesn't have one label")
+    expect point_of(label, "x", "y") == dot_of(drawn, village)
+  }
+
+  [clipped] = pieces(drawn, "<g clip-path=\"url(#land)\">", "\n</g>\n</g>") else panic("no clip")
+  expect clipped.count("<polygon") == 4 and clipped.count("<line") == 2
+}
+
+test "a village's stripes lie side by side, and fill their pattern" {
+  atlas = line_index()
+  pattern = pieces(map(atlas, atlas.questions[0]), "<pattern", "</pattern>")[0]
+  expect attribute(pattern, "width") == "10"
+  expect pieces(pattern, "<rect ", " height") == ["x='0' width='5'", "x='5' width='5'"]
+}
+
+test "a long legend fits beside the map, with a line and a color for each form" {
+  var text = "village,latitude,longitude,q"
+  for row in 0..60 { text.add("\nv{row},47,{row},form{row}") }
+  atlas = Index(survey.parse(text), samples.shuffled_rows(1, 60))
+  drawn = map(atlas, atlas.questions[0])
+  for row in 0..60 { expect forms_shown(drawn, "v{row}") == ["form{row}"] }
+
+  [width, height] = pieces(drawn, "viewBox=\"0 0 ", "\"")[0].words().map(word => to_number(word))
+    else panic("a size has two numbers")
+  swatches = pieces(drawn, "<rect x=", "/>").map(rect => point_of(" x={rect}", "x", "y"))
+  expect swatches.size == 60
+  for at, swatch in swatches {
+    expect 1020.0 <= swatch.x <= width - 200.0 and swatch.y + 16.0 <= height
+    expect at == 0 or swatch.y >= swatches[at - 1].y + 16.0
+  }
+}
+
+test "one very sharp boundary doesn't wash out the others" {
+  // Twelve villages in a line. Each border has one disagreement in four, except for the last, which
+  // has four, and the one before it, which has two.
+  var text = "village,latitude,longitude,q0,q1,q2,q3"
+  for row in 0..10 { text.add("\nv{row},47,{row},own{row},a,a,a") }
+  text.add("\nv10,47,10,b,b,a,a\nv11,47,11,c,c,c,c")
+  drawn = map(Index(survey.parse(text), samples.shuffled_rows(1, 12)), none)
+  expect pieces(drawn, "stroke-width=", "/>")
+    == List<Text>.filled(9, "'1.50' stroke-opacity='0.47'")
+      + List<Text>.filled(2, "'6.00' stroke-opacity='1.00'")
+}
