@@ -206,6 +206,39 @@ test "odd cells are one form or none in a query, and still read back as written"
   })
 }
 
+test "a village or a question has to be named exactly" with scenarios {
+  with_index(() => {
+    for name in ["Cha", "cham", "Cham ", ""] {
+      expect run_command("show line '{name}'") == refused("there's no village \"{name}\"")
+    }
+
+    for name in ["app", "Apple", "apple ", ""] {
+      expect run_command("where line '{name}'") == refused("there's no question \"{name}\"")
+    }
+  })
+}
+
+test "control characters in a survey can't break a listing" with scenarios {
+  odd = "village,latitude,longitude,q\n\"A\nB\",47,8,x\u{1b}y\n"
+  scenarios.run(main, autostart: false, files: [("odd.csv", odd.bytes)], () => {
+    expect run_command("build odd.csv -o odd").exit_code == 0
+    expect run_command("where odd q") == printed(["x\u{fffd}y: 1 village", "  A\u{fffd}B"])
+    expect run_command("chain odd") == printed(["1  A\u{fffd}B"])
+    expect run_command("export odd") == CommandResult { stdout: odd }
+  })
+}
+
+test "place warns of every form that nobody uses" with scenarios {
+  with_index(() => {
+    visitor = "question,answer\nsnow,x|schneie|y\nonion,z\n"
+    expect run_command("place line -", input: visitor).stderr.lines() == [
+      "dialectmap: warning: no village says \"x\" for \"snow\"",
+      "dialectmap: warning: no village says \"y\" for \"snow\"",
+      "dialectmap: warning: no village says \"z\" for \"onion\"",
+    ]
+  })
+}
+
 test "where has a line for each stretch of the chain" with scenarios {
   apart = "village,latitude,longitude,q,r,s\nA,47,8,x,a,a\nB,47,9,y,a,b\nC,47,10,x,b,b\n"
   scenarios.run(main, autostart: false, files: [("apart.csv", apart.bytes)], () => {

@@ -13,6 +13,20 @@ test "a spreadsheet's semicolons, quotes and line endings are understood" {
   expect survey.to_csv() == "village,latitude,longitude,a;b\nBern,46.95,7.45,\"x,y\"\n"
 }
 
+test "tabs separate cells too" {
+  survey = parse("village\tlatitude\tlongitude\ta,b\nBern\t46.95\t7.45\tx;y\n")
+  expect survey.to_csv() == "village,latitude,longitude,\"a,b\"\nBern,46.95,7.45,x;y\n"
+}
+
+test "coordinates have to be on the globe" {
+  sign = each("", "-")
+  expect mistake_in("{header}A,{sign}90,{sign}180,,\n") == "none"
+  expect mistake_in("{header}A,{sign}90.1,0,,\n")
+    == "2: the latitude \"{sign}90.1\" isn't a number from -90 to 90"
+  expect mistake_in("{header}A,0,{sign}180.1,,\n")
+    == "2: the longitude \"{sign}180.1\" isn't a number from -180 to 180"
+}
+
 test "any cells read back" (rows: List<(Text, Text)>) {
   var text = copy header
   for at, (apple, onion) in rows {
