@@ -94,16 +94,4 @@ pub proof fn tallies_are_ordered(a: Tally, b: Tally, c: Tally) {
 
   claim if is_closer(a, c) { is_closer(a, b) or is_closer(b, c) }
   claim if is_sharper(a, c) { is_sharper(a, b) or is_sharper(b, c) }
-
-  (of_a, of_b, of_c) = (a.agreed + a.differed, b.agreed + b.differed, c.agreed + c.differed)
-  shares_are_ordered(a.agreed, of_a, b.agreed, of_b, c.agreed, of_c)
-  shares_are_ordered(a.differed, of_a, b.differed, of_b, c.differed, of_c)
-}
-
-proof fn shares_are_ordered(a: Int, of_a: Int, b: Int, of_b: Int, c: Int, of_c: Int) {
-  require of_a > 0, of_b > 0, of_c > 0
-
-  claim if outranks(a, of_a, c, of_c) { outranks(a, of_a, b, of_b) or outranks(b, of_b, c, of_c) }
-
-  prove (a * of_c - c * of_a) * of_b == (a * of_b - b * of_a) * of_c + (b * of_c - c * of_b) * of_a
 }

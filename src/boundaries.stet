@@ -37,8 +37,10 @@ pub fn measure(atlas: Index, borders: [Border], questions: [Question]) -> List<B
   )
   var totals = List.filled(pairs.size, Tally {})
   for part, tallies in by_part {
+    // The totals cover the questions before this part.
     invariant are_tallies(atlas, questions[..starts[part]], pairs, totals)
 
+    // These cover the part itself.
     prove are_tallies(atlas, questions[starts[part]..starts[part + 1]], pairs, tallies)
     spec before = totals
     add_tallies(edit totals, tallies)
@@ -51,14 +53,6 @@ pub fn measure(atlas: Index, borders: [Border], questions: [Question]) -> List<B
       tallies,
       totals,
     )
-    prove questions[..starts[part]] + questions[starts[part]..starts[part + 1]]
-      == questions[..starts[part + 1]]
-  }
-
-  prove questions[..starts[parts]] == questions
-  prove are_tallies(atlas, questions, pairs, totals)
-  prove every at, border in borders {
-    pairs[at].0 == atlas.position_of(border.a) and pairs[at].1 == atlas.position_of(border.b)
   }
 
   List.filled_by(borders.size, at => Boundary { border: borders[at], tally: totals[at] })
@@ -80,6 +74,7 @@ fn count_questions(atlas: Index, questions: [Question], pairs: [(Size, Size)]) -
 
   var tallies = List.filled(pairs.size, Tally {})
   for at, question in questions {
+    // The tallies cover the questions so far.
     invariant are_tallies(atlas, questions[..at], pairs, tallies)
 
     spec before = tallies
@@ -117,10 +112,6 @@ fn count_question(atlas: Index, question: Question, pairs: [(Size, Size)], edit 
   }
 
   for at, (a, b) in pairs {
-    invariant every k in 0..at {
-      is_counted(atlas, question, pairs[k], (old tallies)[k], tallies[k])
-    }
-
     invariant every k in at..pairs.size { tallies[k] == (old tallies)[k] }
 
     first = found[finder.run_at(a)].answer
@@ -236,14 +227,4 @@ proof fn one_more_question(
   require every k, pair in pairs { is_counted(atlas, questions[at], pair, before[k], after[k]) }
 
   claim are_tallies(atlas, questions[..at + 1], pairs, after)
-
-  prove every k, pair in pairs {
-    is_tally(atlas, questions[..at + 1], pair.0, pair.1, after[k])
-  } by {
-    prove is_counted(atlas, questions[at], pair, before[k], after[k])
-    prove is_tally(atlas, questions[..at], pair.0, pair.1, before[k])
-    prove identical(questions[..at + 1], questions[..at] + [questions[at]])
-    count_join(questions[..at], [questions[at]], each => agree_on(atlas, each, pair.0, pair.1))
-    count_join(questions[..at], [questions[at]], each => differ_on(atlas, each, pair.0, pair.1))
-  }
 }

@@ -46,10 +46,6 @@ pub fn Distances.new(survey: Survey) -> Distances {
     planes_count_differences(planes[a], planes[b], survey, depth, a, b)
   }
 
-  prove every a in 0..planes.size {
-    every b in 0..planes.size { survey.differences(a, b) == survey.differences(b, a) }
-  }
-
   Distances { question_count: survey.columns.size, pairs }
 }
 
@@ -98,10 +94,8 @@ fn slice_all(survey: Survey, depth: Size) -> List<List<Plane>> {
   answered = parallel.map(survey.columns, column => column.answers.map(answers.is_answered))
   plane_count = survey.columns.size.ceil_div(block_size) * (depth + 1)
   blank = List.filled(plane_count, [u64(0); plane_words])
-  prove is_blank(blank)
   var planes = List.filled(survey.villages.size, blank)
   planes.parallel_chunks(rows_at_once, (first_row, edit rows) => {
-    invariant planes.size == survey.villages.size
     invariant every row in 0..min(first_row, planes.size) {
       planes[row].size == plane_count
         and is_sliced(planes[row], survey.columns, depth, row, survey.columns.size)
@@ -135,13 +129,11 @@ fn slice(
   }
 
   for question, column in columns {
-    invariant every at, planes in rows { planes.size == (old rows)[at].size }
     invariant if were_blank {
       every at, planes in rows { is_sliced(planes, columns, depth, first_row + at, question) }
     }
 
     for at, answer in column.cells[first_row..first_row + rows.size] {
-      invariant every k, planes in rows { planes.size == (old rows)[k].size }
       invariant if were_blank {
         every k, planes in rows {
           is_sliced(planes, columns, depth, first_row + k, question + Int(k < at))
@@ -166,8 +158,6 @@ inline fn set_bits(
       answer_bit(planes, depth, other, k)
         == (answer_bit(old planes, depth, other, k) or (other == question and has_bit(answer, k)))
     }
-  } by {
-    blocks_are_apart(other / block_size, question / block_size, depth)
   }
 
   first = question / block_size * (depth + 1)
@@ -175,7 +165,6 @@ inline fn set_bits(
   bit = question % 64
   planes[first][word] |= u64(Int(is_answered)) << bit
   for k in 0..depth {
-    invariant planes.size == old planes.size
     invariant every plane in 0..planes.size {
       every w in 0..plane_words {
         plane == first

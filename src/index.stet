@@ -42,10 +42,6 @@ pub fn Index.new(survey: Survey, take chain: List<Size>) -> Index {
   claim result.run_count() == survey.runs_in_order(result.chain)
 
   questions = parallel.map(survey.columns, column => pack_column(column, chain))
-  prove every at, column in survey.columns {
-    runs.count(questions[at].packed) == column.runs_in_order(chain)
-  }
-
   Index { villages: survey.villages, chain, questions }
 }
 

@@ -90,6 +90,8 @@ fn build(file: cli.File, out: cli.File) -> Text {
   distances = Distances(given)
   arranged = chain.arrange(distances)
   atlas = Index(given, arranged.rows)
+
+  // The chain's totals are the survey's runs, in the new order and in the old one.
   proof chain.total_is_the_surveys(distances, given, arranged.rows)
   proof chain.total_is_the_surveys(distances, given, range_list(0, given.villages.size))
 

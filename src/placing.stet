@@ -75,7 +75,6 @@ pub fn rank(atlas: Index, replies: [Reply], min_compared: Int) -> List<Match> {
         and each.tally == tallies[atlas.position_of(each.row)]
     }
 
-    invariant matches.all_distinct(each => each.row)
     invariant every earlier in 0..row {
       if tallies[atlas.position_of(earlier)].compared() >= min_compared {
         any each in matches { each.row == earlier }
@@ -113,14 +112,12 @@ fn tally_by_position(atlas: Index, replies: [Reply]) -> List<Tally> {
 
   var changes = List.filled(atlas.chain.size + 1, Tally {})
   for at, reply in replies {
-    invariant changes.size == atlas.chain.size + 1
     invariant every position in 0..atlas.chain.size {
       agreed_up_to(changes, position) == agreements(atlas, replies[..at], position)
         and differed_up_to(changes, position) == disagreements(atlas, replies[..at], position)
     }
 
     count_reply(atlas, atlas.questions[reply.question], reply.forms, edit changes)
-    prove identical(replies[..at + 1], replies[..at] + [reply])
   }
 
   var total = Tally {}, tallies = List<Tally>()
@@ -137,6 +134,7 @@ fn tally_by_position(atlas: Index, replies: [Reply]) -> List<Tally> {
   tallies
 }
 
+// Adds one reply's verdict to the running total at each position.
 fn count_reply(atlas: Index, question: Question, forms: [Text], edit changes: List<Tally>) {
   proved require changes.size == atlas.chain.size + 1
 
@@ -152,7 +150,6 @@ fn count_reply(atlas: Index, question: Question, forms: [Text], edit changes: Li
   for at, run in found {
     spec done = if at == 0 { 0 } else { found[at - 1].end }
 
-    invariant changes.size == old changes.size
     invariant every position in 0..atlas.chain.size {
       is_counted(
         old changes,

@@ -16,9 +16,7 @@ pub fn find(cells: [AnswerId]) -> List<Run> {
   claim covers(result, 0, cells.size) and describes(result, cells)
   claim every k in 1..result.size { result[k - 1].answer != result[k].answer }
   claim result.size == runs_in(cells)
-  claim every position, cell in cells { answer_at(result, position) == cell } by {
-    each_position_has_a_run(result, cells.size)
-  }
+  claim every position, cell in cells { answer_at(result, position) == cell }
 
   var runs = List<Run>(), start = 0
   for at in 0..cells.size {
@@ -156,12 +154,11 @@ pub fn Finder.new(runs: [Run]) -> Finder {
 
   var blocks = List.filled(runs[runs.size - 1].end.ceil_div(64), Block {})
   for k, run in runs {
+    // There's a bit for each of the runs so far, and no other.
     invariant marks(blocks, runs[..k])
-    invariant every block in blocks { block.earlier == 0 }
 
     spec before = blocks
     blocks[run.start / 64].starts |= u64(1) << (run.start % 64)
-    proof set_bit_if(before[run.start / 64].starts, run.start % 64, true)
     prove every p in 0..64 * blocks.size {
       is_start(blocks, p) == (is_start(before, p) or p == run.start)
     }
@@ -169,8 +166,6 @@ pub fn Finder.new(runs: [Run]) -> Finder {
 
   spec marked = blocks
   for at in 1..blocks.size {
-    invariant blocks.size == marked.size
-      and every b in 0..blocks.size { blocks[b].starts == marked[b].starts }
     invariant every b in 0..at { blocks[b].earlier == starts_before(marked, 64 * b) }
 
     proof ones_are_starts(marked, at - 1, 63)
@@ -324,9 +319,7 @@ proof fn one_more_bit(word: u64, bit: Int) {
   require 0 <= bit < 64
 
   claim ones_up_to(word, bit)
-      == (if bit == 0 { 0 } else { ones_up_to(word, bit - 1) }) + Int(has_bit(word, bit)) by {
-    cases bit
-  }
+    == (if bit == 0 { 0 } else { ones_up_to(word, bit - 1) }) + Int(has_bit(word, bit))
 }
 
 proof fn ones_are_starts(blocks: [Block], block: Int, bit: Int) {
@@ -348,7 +341,6 @@ proof fn starts_number_the_runs(blocks: [Block], runs: [Run], k: Int, position: 
   claim starts_before(blocks, position + 1) == k + 1
 
   runs_are_in_order(runs, runs[runs.size - 1].end)
-  prove is_start(blocks, position) == (position == runs[k].start)
   if position > runs[k].start {
     starts_number_the_runs(blocks, runs, k, position - 1)
   } else if k > 0 {
@@ -366,12 +358,5 @@ pub proof fn each_position_has_a_run(runs: [Run], end: Int) {
 
   claim every run in runs {
     every position in run.start..run.end { answer_at(runs, position) == run.answer }
-  }
-
-  runs_are_in_order(runs, end)
-  prove every k in 0..runs.size {
-    every position in 0..runs[k].end {
-      any run in runs { run.start <= position < run.end }
-    }
   }
 }

@@ -184,11 +184,7 @@ pub proof fn Survey.last_row_adds_runs(self, rows: [Int]) {
       @runs_in_order(rows[..rows.size - 1]) + @differences(rows[rows.size - 2], rows[rows.size - 1])
     }
 
-  if rows.size > 1 {
-    columns_add_runs(@columns, rows)
-  } else {
-    prove every column in @columns { column.runs_in_order(rows) == 1 }
-  }
+  if rows.size > 1 { columns_add_runs(@columns, rows) }
 }
 
 proof fn columns_add_runs(columns: [Column], rows: [Int]) {

@@ -40,8 +40,6 @@ pub fn of_question(atlas: Index, question: Question) -> List<Usage> {
 
   prove every position in 0..atlas.chain.size {
     every form in atlas.forms_at(question, position) { found.has(form) }
-  } by {
-    prove lists(stretches_of(found, form), atlas, question, form, atlas.chain.size)
   }
 
   usages.sort_by(usage => (-usage.village_count(), usage.form[..]))
@@ -64,6 +62,7 @@ fn stretches_by_form(atlas: Index, question: Question) -> Map<Text, List<Stretch
   found
 }
 
+// Adds a run's positions to the stretches of each of its forms.
 fn add_run(edit found: Map<Text, List<Stretch>>, forms: [Text], run: Run) {
   proved require forms.all_distinct(form => form)
 

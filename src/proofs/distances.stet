@@ -80,11 +80,6 @@ spec fn are_planes_of(planes: [Plane], columns: [Column], depth: Int, row: Int) 
     and every column in columns { column.answer_of(row) < 1 << depth }
 }
 
-proof fn blocks_are_apart(block: Int, other: Int, depth: Size) {
-  claim if block < other { block * (depth + 1) + depth < other * (depth + 1) }
-  claim if other < block { other * (depth + 1) + depth < block * (depth + 1) }
-}
-
 proof fn planes_count_differences(
   own: [Plane],
   other: [Plane],
@@ -127,7 +122,6 @@ proof fn blocks_count_differences(
   claim breaks_from(own, other, depth, block * (depth + 1))
     == differences_from(columns, a, b, block * block_size)
 
-  blocks_are_apart(block, columns.size.ceil_div(block_size), depth)
   if block < columns.size.ceil_div(block_size) {
     word_counts_differences(own, other, columns, depth, a, b, block, 0)
     word_counts_differences(own, other, columns, depth, a, b, block, 1)
@@ -193,35 +187,17 @@ proof fn low_bits_differ(
 
   if count > 0 {
     low_bits_differ(own, other, columns, depth, a, b, question, count - 1)
-    word = question / 64 % plane_words
-    bits_combine(
-      differing(own, other, from, from + count - 1, word),
-      word_at(own, from + count - 1, word),
-      word_at(other, from + count - 1, word),
-      question % 64,
-    )
-    prove answer_bit(own, depth, question, count - 1)
-      == (question < columns.size and has_bit(columns[question].answer_of(a), count - 1))
-    prove answer_bit(other, depth, question, count - 1)
-      == (question < columns.size and has_bit(columns[question].answer_of(b), count - 1))
     if question < columns.size {
       one_more_low_bit(columns[question].answer_of(a), columns[question].answer_of(b), count - 1)
     }
   }
 }
 
-proof fn bits_combine(earlier: u64, a: u64, b: u64, bit: Int) {
-  claim has_bit(earlier | (a ^ b), bit)
-    == (has_bit(earlier, bit) or has_bit(a, bit) != has_bit(b, bit))
-}
-
 proof fn one_more_low_bit(a: AnswerId, b: AnswerId, k: Int) {
   require 0 <= k < 64
 
   claim (a % (1 << (k + 1)) != b % (1 << (k + 1)))
-      == (a % (1 << k) != b % (1 << k) or has_bit(a, k) != has_bit(b, k)) by {
-    cases k
-  }
+    == (a % (1 << k) != b % (1 << k) or has_bit(a, k) != has_bit(b, k))
 }
 
 proof fn ones_are_differences(bits: u64, columns: [Column], a: Int, b: Int, start: Int, bit: Int) {
@@ -233,15 +209,5 @@ proof fn ones_are_differences(bits: u64, columns: [Column], a: Int, b: Int, star
   claim (bits >> bit).count_ones() + differences_from(columns, a, b, start + 64)
     == differences_from(columns, a, b, start + bit)
 
-  one_less_bit(bits, bit)
   if bit < 63 { ones_are_differences(bits, columns, a, b, start, bit + 1) }
-}
-
-proof fn one_less_bit(bits: u64, bit: Int) {
-  require 0 <= bit < 64
-
-  claim (bits >> bit).count_ones()
-      == Int(has_bit(bits, bit)) + if bit == 63 { 0 } else { (bits >> (bit + 1)).count_ones() } by {
-    cases bit
-  }
 }
