@@ -20,8 +20,9 @@
 - Villages and questions are named exactly as the survey spells them. A survey that repeats a name is refused, so two villages called Wil need something like their cantons added.
 - `export` writes the survey's own order of rows, with commas, LF and only the quotes that are needed.
 - The first chain starts at the survey's first village, and keeps going to the remaining one with the highest share of identical answers.
-- Each point of the map belongs to the nearest village within reach, and villages are neighbors if their land shares more than a corner. The reach is two thirds of the longest hop that's needed to connect all the villages. Villages with the same coordinates are neighbors, and share their other neighbors.
-- The map is treated as flat, which suits a country, and doesn't wrap at 180° of longitude.
+- Each point of the map belongs to the nearest village within reach, and villages are neighbors if their land shares more than a single point. The reach is two thirds of the longest hop that's needed to connect all the villages. Villages with the same coordinates are neighbors, and share their other neighbors.
+- The map is treated as flat, which suits a country, and doesn't wrap at 180° of longitude. A degree of longitude is as long as it is at the sites' mean latitude, and coordinates are rounded to about a centimeter.
 - In a ranking, equal shares go by the number of agreements (or for boundaries, disagreements), and then by the survey's order. A village or a pair with nothing to compare isn't listed. Percentages are rounded down.
+- A question's forms are listed with the most widely used first, and then in the order of their bytes. A control character in a name or a form is printed as U+FFFD in listings and maps, and as itself by `export` and `show`.
 - A visitor's unknown or repeated question is refused. A form that no village uses gets a warning, and is compared like any other.
-- A map prints the villages' names if there are at most 100, and otherwise has them as tooltips.
+- A map prints the villages' names if there are at most 100, and otherwise has them as tooltips. Villages with the same coordinates share one patch, which has all their forms.
