@@ -260,3 +260,33 @@ test "one very sharp boundary doesn't wash out the others" {
     == List<Text>.filled(9, "'1.50' stroke-opacity='0.47'")
       + List<Text>.filled(2, "'6.00' stroke-opacity='1.00'")
 }
+
+// Returns the number in an attribute, whichever quotes it has, or `default` if it's missing.
+fn number_in(element: Str, name: Str, default: F64 = 0.0) -> F64 {
+  tag = element.replace("\"", "'")
+  if tag.contains(" {name}='") { to_number(attribute(tag, name)) } else { default }
+}
+
+fn page_width(svg: Str) -> F64 { to_number(pieces(svg, "viewBox=\"0 0 ", " ")[0]) }
+
+// Returns where a `<text>` element starts and ends. In DejaVu Sans, which is a wide font, a letter
+// takes about 0.6 of the font's size.
+fn extent_of(element: Str) -> (F64, F64) {
+  (tag, some(text)) = element.cut('>') else panic("{element} has no text")
+  width = 0.6 * number_in(tag, "font-size", 13.0) * F64(text.char_count())
+  x = number_in(tag, "x") + number_in(tag, "dx")
+  if tag.contains("middle") { (x - width / 2.0, x + width / 2.0) } else { (x, x + width) }
+}
+
+test "a form that's a whole sentence isn't cut off in the legend" {
+  given = survey.parse("""
+    village,latitude,longitude,q
+    A,47,8,Ich ha z wenig Münz für es Billett z löse
+    B,47,9,Ich ha z wenig Münz für es Billett löse
+    """)
+  atlas = Index(given, [0, 1])
+  drawn = map(atlas, atlas.questions[0])
+  entries = pieces(drawn, "<text", "</text>").filter(text => text.contains("Billett"))
+  expect entries.size == 2
+  for entry in entries { expect extent_of(entry).1 <= page_width(drawn) }
+}
