@@ -290,3 +290,30 @@ test "a form that's a whole sentence isn't cut off in the legend" {
   expect entries.size == 2
   for entry in entries { expect extent_of(entry).1 <= page_width(drawn) }
 }
+
+type Letters = Int where 0 <= it <= 150
+
+test "all of a map's text is on the page, and no name is under the legend" (
+  sample: Sample,
+  in_names: Letters,
+  in_question: Letters,
+  in_form: Letters,
+) {
+  var text = "village,latitude,longitude,q{"ö".repeat(in_question)}"
+  for row, village in sample.survey().villages {
+    text.add("\n{village.name}{"ü".repeat(in_names)},{village.latitude},{village.longitude},")
+    text.add(if row == sample.villages - 1 { "ä".repeat(in_form) } else { "a" })
+  }
+
+  atlas = Index(survey.parse(text), samples.shuffled_rows(0, sample.villages))
+  for drawn in [map(atlas, none), map(atlas, atlas.questions[0])] {
+    swatches = pieces(drawn, "<rect x=", "/>").filter(rect => rect.contains("height='16'"))
+    for element in pieces(drawn, "<text", "</text>") {
+      (start, end) = extent_of(element)
+      expect 0.0 <= start and end <= page_width(drawn)
+      if element.contains("middle") {
+        expect swatches.all(rect => end <= number_in(" x={rect}", "x"))
+      }
+    }
+  }
+}
