@@ -1,26 +1,35 @@
 // Draws the boundaries as an SVG map.
 import markup
 import printf
+import unicode
 import ./boundaries { Boundary }
 import ./index { Index, Question }
-import ./land { Land, Point }
+import ./land { Land, Plot, Point }
 import ./usage { Usage }
 
 // These are in pixels.
 const map_size = 1000.0
 const margin = 20.0
 const heading_height = 60.0
-const legend_width = 240.0
+const title_size = 20.0
+const text_size = 13.0
+const least_legend_width = 240.0
+const legend_indent = 22.0
 const legend_step = 22.0
 const stripe_width = 5
 
 // With more villages than this, their names would cover the map, so they're only tooltips.
 const max_labels = 100
 
-// Converts kilometers to pixels. The width and height are those of the map alone.
+// The viewer chooses the font, so this is an estimate that leaves room for a wide one.
+fn text_width(text: Str, size: F64 = text_size) -> F64 {
+  0.7 * size * F64(unicode.display_width(text))
+}
+
+// Converts kilometers to pixels. The width and height are those of the land and its labels.
 type Frame { west: F64, north: F64, scale: F64, width: F64, height: F64 }
 
-fn Frame.new(land: Land) -> Frame {
+fn Frame.new(atlas: Index, land: Land) -> Frame {
   var low = land.plots[0].site, high = low
   for plot in land.plots {
     low = Point { x: min(low.x, plot.site.x), y: min(low.y, plot.site.y) }
@@ -30,11 +39,21 @@ fn Frame.new(land: Land) -> Frame {
   width = high.x - low.x + 2.0 * land.reach
   height = high.y - low.y + 2.0 * land.reach
   scale = map_size / max(width, height)
+
+  var west = low.x - land.reach, east = high.x + land.reach
+  if has_labels(atlas) {
+    for plot in land.plots {
+      half_label = text_width(names_on(atlas, plot)) / 2.0 / scale
+      west = min(west, plot.site.x - half_label)
+      east = max(east, plot.site.x + half_label)
+    }
+  }
+
   Frame {
-    west: low.x - land.reach,
+    west,
     north: high.y + land.reach,
     scale,
-    width: width * scale,
+    width: (east - west) * scale,
     height: height * scale,
   }
 }
@@ -48,7 +67,7 @@ fn Frame.y(self, point: Point) -> Text {
 // With a question, it colors each village by its forms and draws just that question's boundaries.
 pub fn map(atlas: Index, question: Question?) -> Text {
   land = Land(atlas.villages)
-  frame = Frame(land)
+  frame = Frame(atlas, land)
   var title = "Where neighboring villages differ", usages = List<Usage>()
   var note = "The heavier the line, the more of their answers differ."
   measured = if question is some(asked) {
@@ -62,12 +81,12 @@ pub fn map(atlas: Index, question: Question?) -> Text {
   }
 
   width = max(frame.width, 0.7 * map_size) + 2.0 * margin
-  full_width = if usages.is_empty() { width } else { width + legend_width }
+  full_width = max(width + legend_width(usages), text_width(title, title_size) + 2.0 * margin)
   height = heading_height + max(frame.height, legend_step * F64(usages.size)) + margin
   page: Html = """
-    <svg xmlns="http://www.w3.org/2000/svg" viewBox="0 0 {full_width.to_fixed(0)} {height.to_fixed(0)}" font-family="sans-serif" font-size="13">
+    <svg xmlns="http://www.w3.org/2000/svg" viewBox="0 0 {full_width.to_fixed(0)} {height.to_fixed(0)}" font-family="sans-serif" font-size="{text_size}">
     <rect width="100%" height="100%" fill="white"/>
-    <text x="{margin}" y="28" font-size="20">{title}</text>
+    <text x="{margin}" y="28" font-size="{title_size}">{title}</text>
     <text x="{margin}" y="48" fill="#555">{note}</text>
     <clipPath id="land">{reaches(land, frame)}</clipPath>
     <g clip-path="url(#land)">
@@ -158,13 +177,19 @@ fn share(boundary: Boundary) -> F64 {
   F64(boundary.tally.differed) / F64(boundary.tally.compared())
 }
 
+fn has_labels(atlas: Index) -> Bool { atlas.villages.size <= max_labels }
+
+fn names_on(atlas: Index, plot: Plot) -> Text {
+  printf.replace_control_chars(plot.rows.map(row => atlas.villages[row].name).join(", "))
+}
+
 fn villages(atlas: Index, land: Land, frame: Frame) -> List<Html> {
   var marks = List<Html>()
   for plot in land.plots {
-    names = printf.replace_control_chars(plot.rows.map(row => atlas.villages[row].name).join(", "))
+    names = names_on(atlas, plot)
     (x, y) = (frame.x(plot.site), frame.y(plot.site))
     marks.push("<circle cx='{x}' cy='{y}' r='2' fill='#333'><title>{names}</title></circle>\n")
-    if atlas.villages.size <= max_labels {
+    if has_labels(atlas) {
       marks.push("<text x='{x}' y='{y}' dy='-6' text-anchor='middle'>{names}</text>\n")
     }
   }
@@ -172,13 +197,21 @@ fn villages(atlas: Index, land: Land, frame: Frame) -> List<Html> {
   marks
 }
 
+fn legend_label(used: Usage) -> Text {
+  "{printf.replace_control_chars(used.form)} ({used.village_count()})"
+}
+
+fn legend_width(usages: [Usage]) -> F64 {
+  widest = usages.map(used => text_width(legend_label(used))).max() else return 0.0
+  max(legend_indent + widest + margin, least_legend_width)
+}
+
 fn legend(usages: [Usage], left: F64) -> List<Html> {
   var entries = List<Html>()
   for number, used in usages {
     (x, y) = (left.to_fixed(0), heading_height + legend_step * F64(number))
-    label = "{printf.replace_control_chars(used.form)} ({used.village_count()})"
     entries.push("<rect x='{x}' y='{y}' width='16' height='16' fill='{color(number)}'/>")
-    entries.push("<text x='{x}' y='{y}' dx='22' dy='13'>{label}</text>\n")
+    entries.push("<text x='{x}' y='{y}' dx='{legend_indent}' dy='13'>{legend_label(used)}</text>\n")
   }
 
   entries
