@@ -22,6 +22,12 @@ test "a boundary is drawn only between neighbors that both answered, with no for
   expect map(atlas, atlas.questions[1]).count("<line") == 2
 }
 
+test "two patches with the same forms have no line between them" {
+  given = survey.parse("village,latitude,longitude,q\nA,47,8,x\nB,47,8,y\nC,47,9,x\nD,47,9,y\n")
+  atlas = Index(given, [0, 2, 1, 3])
+  expect map(atlas, atlas.questions[0]).count("<line") == 0
+}
+
 test "the sharpest boundary is the heaviest" {
   drawn = map(line_index(), none)
   expect drawn.count("<line") == 2
