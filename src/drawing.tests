@@ -181,26 +181,54 @@ fn divides(svg: Str, line: Str, a: Str, b: Str) -> Bool {
     and [a, b].any(village => ends.all(end => corners_of(polygon_under(svg, village)).has(end)))
 }
 
-test "the lines run between just the neighbors that differ" (
+// Whether the two patches should have a line between them. Without a question, that's if any of
+// their villages differ.
+fn patches_differ(given: Survey, a: [Size], b: [Size], question: Int?) -> Bool {
+  at = question else return a.any(first => b.any(second => {
+    samples.plain_tally(samples.cells_of(given, first), samples.cells_of(given, second)).differed
+      > 0
+  }))
+
+  first = a.map(row => samples.cell(given, row, at)).join("")
+  second = b.map(row => samples.cell(given, row, at)).join("")
+  samples.plain_tally([first], [second]).differed > 0
+}
+
+test "there's one line between each two neighboring patches that differ, and no other" (
   sample: Sample,
   seed: u32,
   is_overall: Bool,
 ) {
   given = sample.survey()
   atlas = Index(given, samples.shuffled_rows(seed, sample.villages))
-  first = if is_overall { 0 } else { sample.questions - 1 }
-  drawn = if is_overall { map(atlas, none) } else { map(atlas, atlas.questions[first]) }
+  question: Int? = if is_overall { none } else { sample.questions - 1 }
+  drawn = if question is some(at) { map(atlas, atlas.questions[at]) } else { map(atlas, none) }
   var lines = pieces(drawn, "<line", "/>")
   for border in Land(given.villages).borders() {
-    (a, b) = (samples.cells_of(given, border.a), samples.cells_of(given, border.b))
-    if samples.plain_tally(a[first..], b[first..]).differed == 0 { continue }
-    if rows_on_site(given, border.a).has(border.b) { continue }
+    // A patch's first village stands for it.
+    (a, b) = (rows_on_site(given, border.a), rows_on_site(given, border.b))
+    if a[0] != border.a or b[0] != border.b { continue }
+    if not patches_differ(given, a, b, question) { continue }
     at = lines.find_where(line => divides(drawn, line, "v{border.a}", "v{border.b}"))
       else panic("there's no line between v{border.a} and v{border.b}")
     lines.remove(at)
   }
 
   expect lines == []
+}
+
+test "a wall that several villages share is as heavy as the pair that differs most" {
+  given = survey.parse("""
+    village,latitude,longitude,q,r
+    A,47,8,x,x
+    B,47,8,x,y
+    C,47,9,y,x
+    D,47,10,y,y
+    """)
+  drawn = map(Index(given, [3, 1, 0, 2]), none)
+  [light, heavy] = pieces(drawn, "<line", "/>") else panic("expected two lines")
+  expect divides(drawn, light, "C", "D") and attribute(light, "stroke-width") == "1.50"
+  expect divides(drawn, heavy, "B", "C") and attribute(heavy, "stroke-width") == "6.00"
 }
 
 test "the heavy line is the one between the villages that differ most" {
