@@ -26,4 +26,4 @@
 - A question's forms are listed with the most widely used first, and then in the order of their bytes. A control character in a name or a form is printed as U+FFFD in listings and maps, and as itself by `export` and `show`.
 - A visitor's unknown or repeated question is refused. A form that no village uses gets a warning, and is compared like any other.
 - A map's page grows to hold its title, its legend and the villages' names. Their widths are estimated, at 0.7 of the font's size for each letter.
-- A map prints the villages' names if there are at most 100, and otherwise has them as tooltips. Villages with the same coordinates share one patch, which has all their forms.
+- A map prints the villages' names if there are at most 100, and otherwise has them as tooltips. Villages with the same coordinates share one patch, which has all their forms. A question's map has no line between two patches with a form in common, and on the overall map their line is that of the pair of villages that differs most.

@@ -80,6 +80,7 @@ pub fn map(atlas: Index, question: Question?) -> Text {
     boundaries.measure(atlas, land.borders(), atlas.questions)
   }
 
+  forms = forms_by_plot(atlas, land, usages)
   width = max(frame.width, 0.7 * map_size) + 2.0 * margin
   full_width = max(width + legend_width(usages), text_width(title, title_size) + 2.0 * margin)
   height = heading_height + max(frame.height, legend_step * F64(usages.size)) + margin
@@ -90,8 +91,8 @@ pub fn map(atlas: Index, question: Question?) -> Text {
     <text x="{margin}" y="48" fill="#555">{note}</text>
     <clipPath id="land">{reaches(land, frame)}</clipPath>
     <g clip-path="url(#land)">
-    <g stroke="white">{plots(land, frame, forms_by_row(atlas, usages))}</g>
-    <g stroke="#6b0f1a" stroke-linecap="round">{walls(measured, land, frame)}</g>
+    <g stroke="white">{plots(land, frame, forms)}</g>
+    <g stroke="#6b0f1a" stroke-linecap="round">{walls(dividing(measured, land, forms), land, frame)}</g>
     </g>
     {villages(atlas, land, frame)}{legend(usages, width)}</svg>
 
@@ -99,12 +100,12 @@ pub fn map(atlas: Index, question: Question?) -> Text {
   page.xml()
 }
 
-// Returns the places in `usages` of each village's forms.
-fn forms_by_row(atlas: Index, usages: [Usage]) -> List<List<Size>> {
-  var forms = List.filled(atlas.villages.size, List<Size>())
+// Returns the places in `usages` of the forms that each plot's villages use.
+fn forms_by_plot(atlas: Index, land: Land, usages: [Usage]) -> List<Set<Size>> {
+  var forms = List.filled(land.plots.size, Set<Size>())
   for number, used in usages {
     for stretch in used.stretches {
-      for row in atlas.chain[stretch.start..stretch.end] { forms[row].push(number) }
+      for row in atlas.chain[stretch.start..stretch.end] { forms[land.plot_of[row]].add(number) }
     }
   }
 
@@ -126,10 +127,10 @@ fn reaches(land: Land, frame: Frame) -> List<Html> {
   circles
 }
 
-fn plots(land: Land, frame: Frame, forms_of: [List<Size>]) -> List<Html> {
+fn plots(land: Land, frame: Frame, forms_of: [Set<Size>]) -> List<Html> {
   var shapes = List<Html>()
   for number, plot in land.plots {
-    forms = Set.of(plot.rows.flat_map(row => forms_of[row])).keys()
+    forms = forms_of[number].keys()
     points = plot.outline.map(corner => "{frame.x(corner.point)},{frame.y(corner.point)}").join(" ")
     if forms.size > 1 {
       shapes.push(stripes(number, forms))
@@ -154,16 +155,29 @@ fn stripes(plot: Size, forms: [Size]) -> Html {
   "<pattern id='stripes{plot}' width='{forms.size * stripe_width}' height='9' stroke='none' patternUnits='userSpaceOnUse' patternTransform='rotate(45)'>{bands}</pattern>\n"
 }
 
+// Returns a boundary for each wall that gets a line, sharpest first. Where villages share a site,
+// the pair that differs most stands for the wall, and there's no line if the plots show a form in
+// common.
+fn dividing(measured: [Boundary], land: Land, forms_of: [Set<Size>]) -> List<Boundary> {
+  var seen = Set<(Size, Size)>(), kept = List<Boundary>()
+  for each in boundaries.rank(measured, 1) {
+    if each.tally.differed == 0 or each.border.wall is none { continue }
+    (a, b) = (land.plot_of[each.border.a], land.plot_of[each.border.b])
+    is_sharpest = seen.add((min(a, b), max(a, b)))
+    if is_sharpest and not forms_of[a].has_any(forms_of[b]) { kept.push(each) }
+  }
+
+  kept
+}
+
 // The sharpest tenth of the walls get full weight, so that one freak can't wash out the rest.
 // Nearly all neighbors differ a little, so below that a wall's weight falls with the square of its
 // share.
-fn walls(measured: [Boundary], land: Land, frame: Frame) -> List<Html> {
-  ranked = boundaries.rank(measured, 1)
-    .filter(each => each.tally.differed > 0 and each.border.wall is not none)
+fn walls(ranked: [Boundary], land: Land, frame: Frame) -> List<Html> {
   heaviest = (60.0 / F64(land.plots.size).sqrt()).clamp(3.0, 6.0)
   var lines = List<Html>()
   for each in reverse ranked {
-    (from, to) = each.border.wall else panic("it was filtered")
+    (from, to) = each.border.wall else panic("a boundary that divides has a wall")
     weight = min(share(each) / share(ranked[ranked.size / 10]), 1.0).powi(2)
     lines.push(
       "<line x1='{frame.x(from)}' y1='{frame.y(from)}' x2='{frame.x(to)}' y2='{frame.y(to)}' stroke-width='{(heaviest * weight).to_fixed(2)}' stroke-opacity='{(0.3 + 0.7 * weight).to_fixed(2)}'/>\n"

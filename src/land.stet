@@ -34,7 +34,8 @@ pub data Corner { point: Point, across: Size? }
 // Two villages on the same site are neighbors with no wall.
 pub data Border { a: Size, b: Size, km: F64, wall: (Point, Point)? } where a < b
 
-pub data Land { reach: F64, plots: List<Plot> }
+// `plot_of` has the number of each row's plot.
+pub data Land { reach: F64, plots: List<Plot>, plot_of: List<Size> }
 
 fn Point.minus(self, other: Point) -> Point { Point { x: @x - other.x, y: @y - other.y } }
 fn Point.dot(self, other: Point) -> F64 { @x * other.x + @y * other.y }
@@ -60,7 +61,12 @@ pub fn Land.new(villages: [Village]) -> Land {
     Plot { site: sites[at], rows: rows[at], outline: outline_of(sites[at], sites, reach) }
   })
 
-  Land { reach, plots }
+  var plot_of = List<Size>.filled(villages.size, 0)
+  for number, plot in plots {
+    for row in plot.rows { plot_of[row] = number }
+  }
+
+  Land { reach, plots, plot_of }
 }
 
 fn to_steps(text: Str) -> Int {
