@@ -218,6 +218,14 @@ test "a village or a question has to be named exactly" with scenarios {
   })
 }
 
+test "a village is found by its name as it's typed, whose umlaut is one character" with scenarios {
+  marked = "village,latitude,longitude,q\nZu\u{308}rich,47,8,x\n"
+  scenarios.run(main, autostart: false, files: [("marked.csv", marked.bytes)], () => {
+    expect run_command("build marked.csv -o marked").exit_code == 0
+    expect run_command("show marked Zürich") == printed(["question,answer", "q,x"])
+  })
+}
+
 test "control characters in a survey can't break a listing" with scenarios {
   odd = "village,latitude,longitude,q\n\"A\nB\",47,8,x\u{1b}y\n"
   scenarios.run(main, autostart: false, files: [("odd.csv", odd.bytes)], () => {
