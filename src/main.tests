@@ -226,6 +226,33 @@ test "a village is found by its name as it's typed, whose umlaut is one characte
   })
 }
 
+// Ways to encode one name, whose u has an umlaut and a dot below.
+const spellings: List<Text> = [
+  "B\u{1ee5}\u{308}el",
+  "B\u{fc}\u{323}el",
+  "Bu\u{323}\u{308}el",
+  "Bu\u{308}\u{323}el",
+]
+
+test "wherever a name is given, the encoding of its accents doesn't matter" with scenarios {
+  written = each(spellings)
+  text = "village,latitude,longitude,Buel,{written}\nBuel,47,8,a,b\n{written},47,9,c,d\n"
+  scenarios.run(main, autostart: false, files: [("names.csv", text.bytes)], () => {
+    expect run_command("build names.csv -o names").exit_code == 0
+    expect run_command("export names") == CommandResult { stdout: text }
+    for typed in spellings {
+      expect run_command("show names {typed}")
+        == printed(["question,answer", "Buel,c", "{written},d"])
+      expect run_command("where names {typed} d") == printed(["d: 1 village", "  {written}"])
+      expect run_command("draw names -q {typed}").stdout.contains(">d (1)<")
+      expect ranking("place names - --top 1", "question,answer\n{typed},d\n")
+        == [[written, "100.0%", "1", "0"]]
+      expect run_command("place names -", input: "question,answer\n{written},d\n{typed},b\n")
+        == refused("standard input, line 3: \"{typed}\" is there twice")
+    }
+  })
+}
+
 test "control characters in a survey can't break a listing" with scenarios {
   odd = "village,latitude,longitude,q\n\"A\nB\",47,8,x\u{1b}y\n"
   scenarios.run(main, autostart: false, files: [("odd.csv", odd.bytes)], () => {

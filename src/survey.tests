@@ -62,3 +62,12 @@ test "a mistake is reported with its line" {
     == "2: the longitude \"181\" isn't a number from -180 to 180"
   expect mistake_in("{header}A,1,2,\"x,y\n").starts_with("2: ")
 }
+
+test "a name is repeated even if its accents are encoded another way" {
+  first = each("Zürich", "Zu\u{308}rich")
+  second = each("Zürich", "Zu\u{308}rich")
+  expect mistake_in("{header}{first},1,2,,\n{second},3,4,,\n")
+    == "3: there's already a village \"{second}\""
+  expect mistake_in("village,latitude,longitude,{first},{second}\n")
+    == "1: there's already a question \"{second}\""
+}
