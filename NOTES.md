@@ -17,7 +17,7 @@
 ## Other rules
 - A cell is stored as it was written, so `a|b` and `b|a` are different answers for runs and for chaining. They have the same forms in every query.
 - A cell may have any number of forms. Spaces around a form and the way that an accent is encoded don't matter, but case does. A cell with only spaces and bars is unanswered.
-- Villages and questions are named exactly as the survey spells them. A survey that repeats a name is refused, so two villages called Wil need something like their cantons added.
+- Villages and questions are named exactly as the survey spells them, but the way that an accent is encoded doesn't matter. A survey that repeats a name is refused, so two villages called Wil need something like their cantons added.
 - `export` writes the survey's own order of rows, with commas, LF and only the quotes that are needed.
 - The first chain starts at the survey's first village, and keeps going to the remaining one with the highest share of identical answers.
 - Each point of the map belongs to the nearest village within reach, and villages are neighbors if their land shares more than a single point. The reach is two thirds of the longest hop that's needed to connect all the villages. Villages with the same coordinates are neighbors, and share their other neighbors.

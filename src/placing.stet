@@ -2,6 +2,7 @@
 import csv
 import ./answers { Tally, Verdict }
 import ./index { Index, Question }
+import ./names { Names }
 import ./runs { Run }
 import ./survey { Mistake }
 
@@ -14,9 +15,7 @@ pub data Match { row: Size, tally: Tally }
 
 // Reads a CSV file with a row for each question that the visitor was asked.
 pub fn parse_replies(atlas: Index, text: Str) -> List<Reply> fails Mistake {
-  var numbers = Map<Text, Size>()
-  for number, question in atlas.questions { numbers[question.name] = number }
-
+  questions = Names(atlas.questions.map(question => question.name))
   var reader = csv.reader(text, survey.separator_for(text, headings))
   _ = reader.next() catch e { fail Mistake.of(e) }
   var replies = List<Reply>(), seen = Set<Size>()
@@ -24,7 +23,7 @@ pub fn parse_replies(atlas: Index, text: Str) -> List<Reply> fails Mistake {
     line = reader.line
     [name, cell] = reader.row
       else fail Mistake { line, message: "expected a question and an answer" }
-    question = numbers.get(name)
+    question = questions.find(name)
       else fail Mistake { line, message: "there's no question \"{name}\"" }
     if seen.has(question) { fail Mistake { line, message: "\"{name}\" is there twice" } }
     seen.add(question)

@@ -6,6 +6,7 @@ import ./answers
 import ./boundaries { Boundary }
 import ./chain { Chain }
 import ./index { Index, Question }
+import ./names { Names }
 import ./placing { Match }
 import ./survey { Survey }
 import ./usage { Usage }
@@ -34,7 +35,7 @@ pub fn village_order(atlas: Index) -> Text {
 }
 
 pub fn village_answers(atlas: Index, village: Str) -> Text {
-  row = atlas.villages.find_where(each => each.name == village)
+  row = Names(atlas.villages.map(each => each.name)).find(village)
     else fail Unknown { message: "there's no village \"{village}\"" }
   var writer = csv.Writer.for_programs(',', line_ending: :lf)
   writer.write_row(["question", "answer"])
@@ -53,8 +54,9 @@ pub fn questions(atlas: Index) -> Text {
 }
 
 pub fn find_question(atlas: Index, name: Str) -> read Question {
-  atlas.questions.first_where(question => question.name == name)
+  number = Names(atlas.questions.map(question => question.name)).find(name)
     else fail Unknown { message: "there's no question \"{name}\"" }
+  atlas.questions[number]
 }
 
 // Without a form, it lists them all.

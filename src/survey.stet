@@ -1,5 +1,6 @@
 // Reads a survey: a CSV file with a row for each village and a column for each question.
 import csv
+import ./names
 import ./runs { AnswerId }
 
 const village_headings: List<Text> = ["village", "latitude", "longitude"]
@@ -47,15 +48,14 @@ pub fn parse(text: Str) -> Survey fails Mistake {
   questions = copy reader.row[village_headings.size..]
   check_questions(questions, reader.line)
 
-  var villages = List<Village>(), names = Set<Text>()
+  var villages = List<Village>(), seen = Set<Text>()
   var drafts = List.filled(questions.size, Draft {}), batch = Batch {}
   while reader.next() catch e { fail Mistake.of(e) } {
     village = parse_village(reader.row, questions.size, reader.line)
-    if names.has(village.name) {
+    if not seen.add(names.key(village.name)) {
       fail Mistake { line: reader.line, message: "there's already a village \"{village.name}\"" }
     }
 
-    names.add(village.name)
     villages.push(village)
     batch.add_row(reader.row[village_headings.size..])
     if batch.row_count == batch_rows { batch.move_to(edit drafts) }
@@ -114,11 +114,9 @@ fn check_questions(questions: [Text], line: Int) {
   var seen = Set<Text>()
   for question in questions {
     if question.is_blank() { fail Mistake { line, message: "a question has no name" } }
-    if seen.has(question) {
+    if not seen.add(names.key(question)) {
       fail Mistake { line, message: "there's already a question \"{question}\"" }
     }
-
-    seen.add(question)
   }
 }
 
