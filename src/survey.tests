@@ -71,3 +71,8 @@ test "a name is repeated even if its accents are encoded another way" {
   expect mistake_in("village,latitude,longitude,{first},{second}\n")
     == "1: there's already a question \"{second}\""
 }
+
+test "a stray quote in a question's name is reported as that" {
+  expect mistake_in("village,latitude,longitude,say \"apple\"\nA,1,2,x\n")
+    == "1: an unquoted cell contains a quote"
+}
