@@ -76,3 +76,36 @@ test "a stray quote in a question's name is reported as that" {
   expect mistake_in("village,latitude,longitude,say \"apple\"\nA,1,2,x\n")
     == "1: an unquoted cell contains a quote"
 }
+
+test "a header with the right headings gets the CSV reader's own verdict" {
+  separator = each<csv.Separator>(',', ';', '\t')
+  headings =
+    village_headings.map(heading => if each(false, true) { "\"{heading}\"" } else { heading })
+  rest = each("q", "\"q,;\t\"", "a \"b\"", "\"a\"b", "\"a", "a\rb")
+  start = each("", "\u{feff}", "\n\r\n", "\u{feff}\n")
+  between = "{Char(separator)}"
+  text = "{start}{(headings + [rest]).join(between)}\n{["A", "1", "2", "x"].join(between)}\n"
+  expected = {
+    _ = csv.rows(text, separator)
+    "none"
+  } catch e {
+    "{e.line}: {e.kind.message()}"
+  }
+
+  expect mistake_in(text) == expected
+}
+
+test "a header with other headings is refused for them, whatever its quotes" {
+  headings = each(
+    "name;latitude;longitude",
+    "village;latitude",
+    "village;longitude;latitude",
+    "village;latitude;longitudes",
+    "village,latitude;longitude",
+    "village;latitude;longitude,",
+    " village;latitude;longitude",
+    "\"village;latitude;longitude\"",
+  )
+  expect mistake_in("{headings};{each("q", "\"q\"", "\"q")}\nA;1;2;x\n")
+    == "1: expected a CSV header that begins village,latitude,longitude"
+}
