@@ -4,6 +4,7 @@ import ./names
 import ./runs { AnswerId }
 
 const village_headings: List<Text> = ["village", "latitude", "longitude"]
+const line_breaks = ascii_set("\r\n")
 
 // The coordinates are kept as they were written, so that they read back exactly too.
 pub data Village { name: Text, latitude: Latitude, longitude: Longitude }
@@ -30,17 +31,21 @@ fn is_degrees(text: Str, limit: F64) -> Bool {
 }
 
 // Returns the separator with which the text's first row begins with these headings. Swiss
-// spreadsheets write semicolons.
+// spreadsheets write semicolons. A mistake after the headings is left for the CSV reader to
+// describe.
 pub fn separator_for(text: Str, headings: [Text]) -> csv.Separator {
   separators: [csv.Separator; 3] = [',', ';', '\t']
+  rows = text.trim_prefix("\u{feff}").trim_chars(line_breaks)
+  header = rows[..rows.find_in(line_breaks) else rows.size]
   for separator in separators {
-    var reader = csv.reader(text, separator)
-    has_row = reader.next() catch _ { continue }  // Quotes only parse with the right separator.
-    if has_row and reader.row.first_items(headings.size) == headings { return separator }
+    cells = header.split(separator).list().first_items(headings.size).map(unquoted)
+    if cells == headings { return separator }
   }
 
   fail Mistake { line: 1, message: "expected a CSV header that begins {headings.join(",")}" }
 }
+
+fn unquoted(cell: Str) -> Text { cell.strip_prefix("\"")?.strip_suffix("\"") else cell }
 
 pub fn parse(text: Str) -> Survey fails Mistake {
   var reader = csv.reader(text, separator_for(text, village_headings))
