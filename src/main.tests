@@ -68,6 +68,13 @@ test "where lists a form's villages, including those that have another too" with
   })
 }
 
+test "where takes two forms as show prints them, and lists each" with scenarios {
+  with_index(() => {
+    expect run_command("where line apple 'Bätzi|Bütschgi'")
+      == printed(["Bätzi: 1 village", "  Cham", "Bütschgi: 2 villages", "  Cham, Dorf"])
+  })
+}
+
 test "boundaries lists neighbors on the map, by how much they differ" with scenarios {
   with_index(() => {
     expect run_command("boundaries line") == printed([
