@@ -24,6 +24,7 @@
 - The map is treated as flat, which suits a country, and doesn't wrap at 180° of longitude. A degree of longitude is as long as it is at the sites' mean latitude, and coordinates are rounded to about a centimeter.
 - In a ranking, equal shares go by the number of agreements (or for boundaries, disagreements), and then by the survey's order. A village or a pair with nothing to compare isn't listed. Percentages are rounded down.
 - A question's forms are listed with the most widely used first, and then in the order of their bytes. A control character in a name or a form is printed as U+FFFD in listings and maps, and as itself by `export` and `show`.
+- `where` reads its form like a cell, so `a|b` lists both. It's refused if no village uses one of them.
 - A visitor's unknown or repeated question is refused. A form that no village uses gets a warning, and is compared like any other.
 - A map's page grows to hold its title, its legend and the villages' names. Their widths are estimated, at 0.7 of the font's size for each letter.
 - A map prints the villages' names if there are at most 100, and otherwise has them as tooltips. Villages with the same coordinates share one patch, which has all their forms. A question's map has no line between two patches with a form in common, and on the overall map their line is that of the pair of villages that differs most.

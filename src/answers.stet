@@ -16,7 +16,7 @@ pub fn forms_in(cell: Str) -> List<Text> {
 
 // An umlaut can be typed as one character or as two. Case is kept, since it matters in some
 // transcriptions.
-pub fn normalize(form: Str) -> Text { unicode.nfc(unicode.trim(form)) }
+fn normalize(form: Str) -> Text { unicode.nfc(unicode.trim(form)) }
 
 pub fn is_answered(cell: Str) -> Bool { not forms_in(cell).is_empty() }
 

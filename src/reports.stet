@@ -59,14 +59,20 @@ pub fn find_question(atlas: Index, name: Str) -> read Question {
   atlas.questions[number]
 }
 
-// Without a form, it lists them all.
+// The form may be several, as in a cell. Without one, it lists them all.
 pub fn where_used(atlas: Index, question: Str, form: Str?) -> Text {
   usages = usage.of_question(atlas, find_question(atlas, question))
   if usages.is_empty() and form is none { return "No village answered that question.\n" }
-  wanted = form else return usages.map(used => usage_lines(atlas, used)).join("")
-  used = usages.first_where(each => each.form == answers.normalize(wanted))
-    else fail Unknown { message: unheard(wanted, question) }
-  usage_lines(atlas, used)
+  cell = form else return usages.map(used => usage_lines(atlas, used)).join("")
+  if not answers.is_answered(cell) { fail Unknown { message: unheard(cell, question) } }
+  by_form = Map.of(usages, used => (used.form, used))
+  var lines = ""
+  for wanted in answers.forms_in(cell) {
+    used = by_form.get(wanted) else fail Unknown { message: unheard(wanted, question) }
+    lines.add(usage_lines(atlas, used))
+  }
+
+  lines
 }
 
 // A heading, and then a line for each stretch of the chain.
