@@ -1,0 +1,39 @@
+#!/usr/bin/env python3
+"""A cell may have any number of forms, so a command's time has to grow no faster than they do."""
+import os
+import subprocess
+
+FORMS = 5_000
+
+
+def run(*arguments, stdin=""):
+    """Each command takes well under a second."""
+    command = [os.environ["PROGRAM"], *arguments]
+    done = subprocess.run(command, input=stdin, capture_output=True, encoding="utf-8", timeout=20)
+    assert (done.returncode, done.stderr) == (0, ""), done.stderr
+    return done.stdout
+
+
+def table(text):
+    return [line.split() for line in text.splitlines()[1:]]
+
+
+def cell(letter):
+    return "|".join(f"{letter}{number}" for number in range(FORMS))
+
+
+# A and B have no form in common, and B and C have only their last.
+survey = f"""village,latitude,longitude,q
+A,47,8,{cell("a")}
+B,47,9,{cell("b")}|last
+C,47,10,{cell("c")}|last
+"""
+with open("forms.csv", "w", encoding="utf-8") as file:
+    file.write(survey)
+
+run("build", "forms.csv", "-o", "forms")
+assert table(run("place", "forms", "-", stdin=run("show", "forms", "C"))) == [
+    ["B", "100.0%", "1", "0"],
+    ["C", "100.0%", "1", "0"],
+    ["A", "0.0%", "0", "1"],
+]
