@@ -3,7 +3,7 @@
 import os
 import subprocess
 
-FORMS = 5_000
+FORMS = 150_000
 
 
 def run(*arguments, stdin=""):
@@ -37,3 +37,13 @@ assert table(run("place", "forms", "-", stdin=run("show", "forms", "C"))) == [
     ["C", "100.0%", "1", "0"],
     ["A", "0.0%", "0", "1"],
 ]
+assert table(run("boundaries", "forms")) == [
+    ["A", "B", "75.8", "100.0%", "1", "0"],
+    ["B", "C", "75.8", "0.0%", "0", "1"],
+]
+assert run("export", "forms") == survey
+assert len(table(run("questions", "forms"))[0]) == 2 + 3 * FORMS + 1
+assert run("where", "forms", "q").count(": 1 village\n") == 3 * FORMS
+assert run("where", "forms", "q", "last") == "last: 2 villages\n  B, C\n"
+assert run("draw", "forms").count("<line") == 1
+assert run("draw", "forms", "-q", "q").count("<line") == 1
