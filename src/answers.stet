@@ -1,6 +1,9 @@
 // What a cell means: which forms it has, and whether it agrees with another.
 import unicode
 
+// Up to this many forms are quicker to search than to put in a Set.
+const few_forms = 16
+
 // Returns the forms in a cell such as "Bätzi | Bütschgi". There are none if it's unanswered.
 pub fn forms_in(cell: Str) -> List<Text> {
   claim result.all_distinct(form => form)
@@ -8,10 +11,10 @@ pub fn forms_in(cell: Str) -> List<Text> {
   var forms = List<Text>()
   for piece in cell.split('|') {
     form = normalize(piece)
-    if not form.is_empty() { forms.push_unique(form) }
+    if not form.is_empty() { forms.push(form) }
   }
 
-  forms
+  if forms.size > 1 { Set.of(forms).keys() } else { forms }
 }
 
 // An umlaut can be typed as one character or as two. Case is kept, since it matters in some
@@ -28,7 +31,15 @@ pub fn compare(a: [Text], b: [Text]) -> Verdict {
   claim (result is :agree) == agree(a, b) and (result is :differ) == differ(a, b)
 
   if a.is_empty() or b.is_empty() { return :neither }
-  if a.any(form => b.has(form)) { :agree } else { :differ }
+  if have_common_form(a, b) { :agree } else { :differ }
+}
+
+fn have_common_form(a: [Text], b: [Text]) -> Bool {
+  claim result == agree(a, b)
+
+  if min(a.size, b.size) <= few_forms { return a.any(form => b.has(form)) }
+  others = Set.of(b)
+  a.any(form => others.has(form))
 }
 
 // The verdicts on two speakers, over many questions.

@@ -35,8 +35,8 @@ pub fn parse_replies(atlas: Index, text: Str) -> List<Reply> fails Mistake {
 
 // Returns the reply's forms that no village uses, which may be misspelled.
 pub fn unheard_forms(atlas: Index, reply: Reply) -> List<Text> {
-  cells = atlas.questions[reply.question].answers
-  reply.forms.filter(form => not cells.any(cell => answers.forms_in(cell).has(form)))
+  heard = Set.of(atlas.questions[reply.question].answers.flat_map(answers.forms_in))
+  reply.forms.filter(form => not heard.has(form))
 }
 
 // Lists the villages that could be compared on at least `min_compared` questions, best first.
