@@ -167,6 +167,31 @@ pub proof fn total_is_the_surveys(distances: Distances, survey: Survey, rows: [I
   }
 }
 
+// Whether no reversal would reduce the number of runs, counted in the survey's own cells.
+pub spec fn is_settled_in(survey: Survey, rows: [Int]) -> Bool {
+  every start in 0..rows.size {
+    every end in start + 1..=rows.size {
+      survey.runs_in_order(with_reversed(rows, start, end)) >= survey.runs_in_order(rows)
+    }
+  }
+}
+
+pub proof fn is_settled_in_the_survey(distances: Distances, survey: Survey, rows: [Int]) {
+  require distances.measures(survey), is_settled(distances, rows)
+  require every row in rows { 0 <= row < survey.villages.size }
+
+  claim is_settled_in(survey, rows)
+
+  prove every start in 0..rows.size {
+    every end in start + 1..=rows.size {
+      survey.runs_in_order(with_reversed(rows, start, end)) >= survey.runs_in_order(rows)
+    }
+  } by {
+    total_is_the_surveys(distances, survey, rows)
+    total_is_the_surveys(distances, survey, with_reversed(rows, start, end))
+  }
+}
+
 spec fn total_runs(distances: Distances, rows: [Int]) -> Int {
   distances.question_count + breaks_along(distances, rows)
 }

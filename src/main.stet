@@ -68,11 +68,14 @@ fn check_distinct(input: cli.File, out: cli.File) {
 
 fn build(file: cli.File, out: cli.File) -> Text {
   // What's saved is an index of the survey that was read. It keeps the survey's order, or has fewer
-  // runs than that would.
+  // runs than that would, and no reversal would save another.
   claim before io.save(_, saved, _) {
     any survey.parse(_) returned given {
       any Index.encode(made) returned contents {
-        contents == saved and made.holds(given) and earns_its_order(made, given)
+        contents == saved
+          and made.holds(given)
+          and earns_its_order(made, given)
+          and chain.is_settled_in(given, made.chain)
       }
     }
   }
@@ -83,6 +86,7 @@ fn build(file: cli.File, out: cli.File) -> Text {
   }
 
   claim io.save.calls.size <= 1
+  claim if succeeds { io.save returned _ }
   claim never uses files except [files.read, io.save]
 
   check_distinct(file, out)
@@ -94,6 +98,7 @@ fn build(file: cli.File, out: cli.File) -> Text {
   // The chain's totals are the survey's runs, in the new order and in the old one.
   proof chain.total_is_the_surveys(distances, given, arranged.rows)
   proof chain.total_is_the_surveys(distances, given, range_list(0, given.villages.size))
+  proof chain.is_settled_in_the_survey(distances, given, arranged.rows)
 
   // The claims of `Distances.new`, `arrange` and `Index.new` say that these agree, but it costs
   // little to check.
