@@ -1,10 +1,13 @@
 # Notes
 
 ## Open questions
-- **Does a gap break a run?** Here it does: "no answer" is stored as a run like any other, and counts in the total that the chain has to reduce. It never counts when speakers are compared.
-- **Does a village with two forms agree with one that has just one of them?** Here it does, in full. Two answers disagree only if they have no form in common.
+- **Does a gap break a run?** Here it does: "no answer" is stored as a run like any other, and counts in the total that the chain has to reduce. It never counts in `place` or `boundaries`, but it does pull villages with the same gaps together in the chain. In a trial, 60 scattered villages that had skipped the same half of the questions came out side by side. The alternative is to store the gaps apart and let a run pass over them, which needs a new format for the index.
+- **Does a village with two forms agree with one that has just one of them?** Here it does, in full. Two answers disagree only if they have no form in common. So a village that lists many forms agrees with many visitors. The alternative is part credit.
 - **Are "neighboring villages" neighbors on the map or in the chain?** Here, on the map, so a survey has to give coordinates.
-- **Should a result that rests on few questions rank lower?** Here it doesn't, since that would count gaps against it. So 1 agreement out of 1 ranks above 99 out of 100. The counts are printed, and `--min-compared` leaves such results out.
+- **How far apart can neighbors be?** Here there's one reach for the whole map, and the most remote village sets it. So one outlier, or one slip in a coordinate, makes neighbors of distant villages elsewhere, and those tend to top `boundaries`. In a trial with 600 villages, swapping one's latitude and longitude replaced the whole top ten, and four of the new pairs were other villages, 74 to 119 km apart. The km column shows it. The alternative is a limit that the user gives, or a reach that goes by the local spacing.
+- **Should a result that rests on few questions rank lower?** Here it doesn't, since that would count gaps against it. So 1 agreement out of 1 ranks above 99 out of 100. The counts are printed, and `--min-compared` leaves such results out. In a trial, a village with a single answer came first for three visitors out of five, above a home that matched 299 of 300. The alternative is a higher default for that option, such as half of the visitor's answers.
+- **Do `-`, `?` or `NA` mean unanswered?** Here they're forms like any other, so two villages that have one agree. The alternative is an option that names the survey's mark for a gap.
+- **How many forms does a map have to tell apart?** Here each has a color, but beyond about 20 some look alike, and after 360 they repeat. The alternative is to give the rare ones one color, and name a village's forms in its tooltip.
 
 ## Rules that must always hold
 1. Every village's answers read back exactly as the survey gave them, including those with two forms or none.
@@ -18,13 +21,14 @@
 - A cell is stored as it was written, so `a|b` and `b|a` are different answers for runs and for chaining. They have the same forms in every query.
 - A cell may have any number of forms. Spaces around a form and the way that an accent is encoded don't matter, but case does. A cell with only spaces and bars is unanswered.
 - Villages and questions are named exactly as the survey spells them, but the way that an accent is encoded doesn't matter. A survey that repeats a name is refused, so two villages called Wil need something like their cantons added.
+- `build` replaces whatever file `--out` names, unless that's the survey that it's reading. If it can't print its summary, it exits with 1, though the new index is saved.
 - `export` writes the survey's own order of rows, with commas, LF and only the quotes that are needed.
 - The first chain starts at the survey's first village, and keeps going to the remaining one with the highest share of identical answers.
 - Each point of the map belongs to the nearest village within reach, and villages are neighbors if their land shares more than a single point. The reach is two thirds of the longest hop that's needed to connect all the villages. Villages with the same coordinates are neighbors, and share their other neighbors.
-- The map is treated as flat, which suits a country, and doesn't wrap at 180° of longitude. A degree of longitude is as long as it is at the sites' mean latitude, and coordinates are rounded to about a centimeter.
+- The map is treated as flat, which suits a country, and doesn't wrap at 180° of longitude. A degree of longitude is as long as it is at the sites' mean latitude, and coordinates are rounded to about a centimeter. A wall that's only centimeters long can be missed if its other village is on another continent.
 - In a ranking, equal shares go by the number of agreements (or for boundaries, disagreements), and then by the survey's order. A village or a pair with nothing to compare isn't listed. Percentages are rounded down.
 - A question's forms are listed with the most widely used first, and then in the order of their bytes. A control character in a name or a form is printed as U+FFFD in listings and maps, and as itself by `export` and `show`.
-- `where` reads its form like a cell, so `a|b` lists both. It's refused if no village uses one of them.
+- `where` reads its form like a cell, so `a|b` lists both. It's refused if no village uses one of them. A form that begins with `-` needs `--` before it.
 - A visitor's unknown or repeated question is refused. A form that no village uses gets a warning, and is compared like any other.
 - A map's page grows to hold its title, its legend and the villages' names. Their widths are estimated, at 0.7 of the font's size for each letter.
 - A map prints the villages' names if there are at most 100, and otherwise has them as tooltips. Villages with the same coordinates share one patch, which has all their forms. A question's map has no line between two patches with a form in common, and on the overall map their line is that of the pair of villages that differs most.
