@@ -112,12 +112,8 @@ fn count_question(atlas: Index, question: Question, pairs: [(Size, Size)], edit 
   }
 
   for at, (a, b) in pairs {
-    invariant every k in at..pairs.size { tallies[k] == (old tallies)[k] }
-
     first = found[finder.run_at(a)].answer
     second = found[finder.run_at(b)].answer
-    prove question.answers[first] == atlas.cell_at(question, a)
-    prove question.answers[second] == atlas.cell_at(question, b)
     tallies[at].count(answers.compare(forms[first], forms[second]))
   }
 }

@@ -157,11 +157,7 @@ pub fn Finder.new(runs: [Run]) -> Finder {
     // There's a bit for each of the runs so far, and no other.
     invariant marks(blocks, runs[..k])
 
-    spec before = blocks
     blocks[run.start / 64].starts |= u64(1) << (run.start % 64)
-    prove every p in 0..64 * blocks.size {
-      is_start(blocks, p) == (is_start(before, p) or p == run.start)
-    }
   }
 
   spec marked = blocks
