@@ -1,13 +1,8 @@
 # Notes
 
 ## Open questions
-- **Does a gap break a run?** Here it does: "no answer" is stored as a run like any other, and counts in the total that the chain has to reduce. It never counts in `place` or `boundaries`, but it does pull villages with the same gaps together in the chain. In a trial, 60 scattered villages that had skipped the same half of the questions came out side by side. The alternative is to store the gaps apart and let a run pass over them, which needs a new format for the index.
-- **Does a village with two forms agree with one that has just one of them?** Here it does, in full. Two answers disagree only if they have no form in common. So a village that lists many forms agrees with many visitors. The alternative is part credit.
-- **Are "neighboring villages" neighbors on the map or in the chain?** Here, on the map, so a survey has to give coordinates.
 - **How far apart can neighbors be?** Here there's one reach for the whole map, and the most remote village sets it. So one outlier, or one slip in a coordinate, makes neighbors of distant villages elsewhere, and those tend to top `boundaries`. In a trial with 600 villages, swapping one's latitude and longitude replaced the whole top ten, and four of the new pairs were other villages, 74 to 119 km apart. The km column shows it. The alternative is a limit that the user gives, or a reach that goes by the local spacing.
 - **Should a result that rests on few questions rank lower?** Here it doesn't, since that would count gaps against it. So 1 agreement out of 1 ranks above 99 out of 100. The counts are printed, and `--min-compared` leaves such results out. In a trial, a village with a single answer came first for three visitors out of five, above a home that matched 299 of 300. The alternative is a higher default for that option, such as half of the visitor's answers.
-- **Do `-`, `?` or `NA` mean unanswered?** Here they're forms like any other, so two villages that have one agree. The alternative is an option that names the survey's mark for a gap.
-- **How many forms does a map have to tell apart?** Here each has a color, but beyond about 20 some look alike, and after 360 they repeat. The alternative is to give the rare ones one color, and name a village's forms in its tooltip.
 
 ## Rules that must always hold
 1. Every village's answers read back exactly as the survey gave them, including those with two forms or none.
@@ -18,6 +13,11 @@
 6. A damaged index is refused, and a failed build never harms my survey or the index that I had.
 
 ## Other rules
+- A gap is stored as a run like any other answer, and counts in the total of runs. So villages with the same gaps are drawn together in the chain.
+- One shared form is full agreement. Two answers disagree only if they have no form in common.
+- `-`, `?` and `NA` are forms like any other, so two villages that have the same one agree.
+- Neighbors are on the map, and not in the chain.
+- Each form has a color on a question's map, but beyond about 20 forms some may look alike, and after 360 they repeat.
 - A cell is stored as it was written, so `a|b` and `b|a` are different answers for runs and for chaining. They have the same forms in every query.
 - A cell may have any number of forms. Spaces around a form and the way that an accent is encoded don't matter, but case does. A cell with only spaces and bars is unanswered.
 - Villages and questions are named exactly as the survey spells them, but the way that an accent is encoded doesn't matter. A survey that repeats a name is refused, so two villages called Wil need something like their cantons added.

@@ -17,3 +17,9 @@ test "a higher share wins, and then more agreements" {
   expect Tally { agreed: 4, differed: 2 }.agrees_more(Tally { agreed: 2, differed: 1 })
   expect not Tally { differed: 9 }.agrees_more(Tally { differed: 1 })
 }
+
+test "a mark that other surveys use for a gap is a form" {
+  mark = each("-", "?", "NA")
+  expect compare(forms_in(mark), forms_in(mark)) == :agree
+  expect compare(forms_in(mark), forms_in("Anke")) == :differ
+}
