@@ -171,6 +171,74 @@ test "a ranking lists ten or --top, of those that rest on --min-compared questio
   })
 }
 
+// Egg answered two of the five questions, and Feld one.
+const patchy_survey = """
+  village,latitude,longitude,butter,onion,milk,child,have
+  Au,47.0,8.0,Anke,Zibele,Miuch,Ching,hend
+  Berg,47.1,8.0,Anke,Bölle,Milch,Chind,hend
+  Dorf,47.2,8.0,Anke,Zibele,Milch,,
+  Egg,47.3,8.0,Anke,Zibele|Bölle,,,
+  Feld,47.4,8.0,,,Miuch,,
+  Hof,47.5,8.0,Putter,Bölle,Milch,Kind,
+
+  """
+
+// Runs a test's commands on a machine where `atlas` is the index of this survey.
+fn with_atlas(text: Str, scene: fn()) {
+  scenarios.run(main, autostart: false, files: [("survey.csv", text.bytes)], () => {
+    expect run_command("build survey.csv --out atlas").exit_code == 0
+    scene()
+  })
+}
+
+fn warned(warnings: [Str], lines: [Str]) -> CommandResult {
+  stderr = warnings.map(warning => "dialectmap: warning: {warning}\n").join("")
+  CommandResult { ..printed(lines), stderr }
+}
+
+test "barely surveyed villages don't top the rankings, unless they're asked for" with scenarios {
+  with_atlas(patchy_survey, () => {
+    expect run_command("build survey.csv --out atlas") == printed([
+      "Runs in the survey's order  20",
+      "After chaining              20",
+      "After 0 reversals           20",
+      "Packed 6 villages and 5 questions into 256 bytes.",
+    ])
+
+    visitor = "question,answer\nbutter,Anke\nonion,Zibele\nmilk,Miuch\nchild,Chind\nhave,hend\n"
+    expect run_command("place atlas -", input: visitor) == warned(
+      ["left out 2 villages with fewer than 3 questions to compare (see --min-compared)"],
+      [
+        "village  alike  agree  differ",
+        "Au       80.0%      4       1",
+        "Dorf     66.6%      2       1",
+        "Berg     60.0%      3       2",
+        "Hof       0.0%      0       4",
+      ],
+    )
+
+    expect run_command("place atlas - --min-compared 1", input: visitor) == printed([
+      "village   alike  agree  differ",
+      "Egg      100.0%      2       0",
+      "Feld     100.0%      1       0",
+      "Au        80.0%      4       1",
+      "Dorf      66.6%      2       1",
+      "Berg      60.0%      3       2",
+      "Hof        0.0%      0       4",
+    ])
+
+    // Egg and Feld have nothing to compare, so they aren't one of the two pairs.
+    expect run_command("boundaries atlas") == warned(
+      ["left out 2 pairs of neighbors with fewer than 3 questions to compare (see --min-compared)"],
+      [
+        "village  neighbor    km  unlike  differ  agree",
+        "Au       Berg      11.1   60.0%       3      2",
+        "Berg     Dorf      11.1   33.3%       1      2",
+      ],
+    )
+  })
+}
+
 test "a ranking's options have to be at least 1" with scenarios {
   command = each("boundaries line", "place line -")
   option = each("--top", "--min-compared")
