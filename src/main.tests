@@ -1,6 +1,7 @@
 // These tests run the real main on a simulated machine.
 import crc
 import server/scenarios { CommandResult, check_all_or_nothing, check_concurrent, run_command }
+import ./samples { Sample }
 
 // Four villages in a line from west to east, in the order Au, Bach, Cham, Dorf.
 const line_survey = """
@@ -139,10 +140,16 @@ fn staircase() -> Text {
 }
 
 // Returns the words of each line that a ranking prints under its heading.
+fn listed(result: CommandResult) -> List<List<Text>> {
+  expect result.exit_code == 0
+  result.stdout.lines()[1..].map(line => line.words().map(word => copy word))
+}
+
+// The same, for a command that has nothing to warn of.
 fn ranking(command: Str, input: Str = "") -> List<List<Text>> {
   result = run_command(command, input: input)
-  expect result.exit_code == 0 and result.stderr == ""
-  result.stdout.lines()[1..].map(line => line.words().map(word => copy word))
+  expect result.stderr == ""
+  listed(result)
 }
 
 test "a ranking lists ten or --top, of those that rest on --min-compared questions" with scenarios {
@@ -236,6 +243,44 @@ test "barely surveyed villages don't top the rankings, unless they're asked for"
         "Berg     Dorf      11.1   33.3%       1      2",
       ],
     )
+  })
+}
+
+// A line of a ranking ends with the two counts.
+fn rests_on(words: [Text]) -> Int {
+  words.last_items(2).sum(word => word.to_int() else panic("{word} isn't a count"))
+}
+
+fn well_founded(all: [List<Text>]) -> List<List<Text>> {
+  all.filter(words => all.all(other => 2 * rests_on(words) >= rests_on(other)))
+}
+
+// Returns the number in each line of standard error that names --min-compared.
+fn told_left_out(result: CommandResult) -> List<Int> {
+  lines = result.stderr.lines().filter(line => line.contains("--min-compared"))
+  lines.map(line => line.words().filter_map(word => word.to_int())[0])
+}
+
+test "a result is left out, and counted, just if another rests on over twice as many questions" (
+  sample: Sample,
+) with scenarios {
+  with_atlas(sample.patchy_csv(), () => {
+    visitor = run_command("show atlas v0").stdout
+    for command in ["place atlas -", "boundaries atlas"] {
+      all = ranking("{command} --min-compared 1 --top 99", visitor)
+      kept = well_founded(all)
+      left_out = [all.size - kept.size].filter(count => count > 0)
+      for top in [1, 99] {
+        result = run_command("{command} --top {top}", input: visitor)
+        expect listed(result) == kept.first_items(top) and told_left_out(result) == left_out
+      }
+
+      if command == "boundaries atlas" {
+        drawn = run_command("draw atlas")
+        expect drawn.stdout.count("<line") == kept.count(words => words[4] != "0")
+        expect drawn.exit_code == 0 and told_left_out(drawn) == left_out
+      }
+    }
   })
 }
 

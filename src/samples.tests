@@ -26,6 +26,21 @@ pub fn random_survey(seed: u32, villages: Int, questions: Int, kinds: Int = 9) -
   survey.parse(text) catch e { panic("{e.message}") }
 }
 
+// Each village has a site of its own, and answered anything from none of the questions to all.
+pub fn Sample.patchy_csv(self) -> Text {
+  var rng = random.new(@seed), text = "village,latitude,longitude"
+  for question in 0..2 * @questions { text.add(",q{question}") }
+  for row, site in shuffled_rows(@seed, 36)[..@villages] {
+    text.add("\nv{row},46.{site / 6},8.{site % 6}")
+    fifths = rng.below(6)
+    for _ in 0..2 * @questions {
+      text.add(if rng.below(5) < fifths { ",{cell_texts[rng.below(9)]}" } else { "," })
+    }
+  }
+
+  text
+}
+
 pub fn shuffled_rows(seed: u32, count: Size) -> List<Size> {
   var rng = random.new(seed), rows = List<Size>.filled_by(count, row => row)
   rng.shuffle(edit rows)
