@@ -2,7 +2,6 @@
 
 ## Open questions
 - **How far apart can neighbors be?** Here there's one reach for the whole map, and the most remote village sets it. So one outlier, or one slip in a coordinate, makes neighbors of distant villages elsewhere, and those tend to top `boundaries`. In a trial with 600 villages, swapping one's latitude and longitude replaced the whole top ten, and four of the new pairs were other villages, 74 to 119 km apart. The km column shows it. The alternative is a limit that the user gives, or a reach that goes by the local spacing.
-- **Should a result that rests on few questions rank lower?** Here it doesn't, since that would count gaps against it. So 1 agreement out of 1 ranks above 99 out of 100. The counts are printed, and `--min-compared` leaves such results out. In a trial, a village with a single answer came first for three visitors out of five, above a home that matched 299 of 300. The alternative is a higher default for that option, such as half of the visitor's answers.
 
 ## Rules that must always hold
 1. Every village's answers read back exactly as the survey gave them, including those with two forms or none.
@@ -11,6 +10,7 @@
 4. Reordering never loses a village or lists one twice.
 5. What I'm told from the runs is what I'd get by counting in the survey itself.
 6. A damaged index is refused, and a failed build never harms my survey or the index that I had.
+7. If any result has something to compare, the default for `--min-compared` never leaves a ranking empty.
 
 ## Other rules
 - A gap is stored as a run like any other answer, and counts in the total of runs. So villages with the same gaps are drawn together in the chain.
@@ -27,6 +27,7 @@
 - Each point of the map belongs to the nearest village within reach, and villages are neighbors if their land shares more than a single point. The reach is two thirds of the longest hop that's needed to connect all the villages. Villages with the same coordinates are neighbors, and share their other neighbors.
 - The map is treated as flat, which suits a country, and doesn't wrap at 180° of longitude. A degree of longitude is as long as it is at the sites' mean latitude, and coordinates are rounded to about a centimeter. A wall that's only centimeters long can be missed if its other village is on another continent.
 - In a ranking, equal shares go by the number of agreements (or for boundaries, disagreements), and then by the survey's order. A village or a pair with nothing to compare isn't listed. Percentages are rounded down.
+- The overall map leaves out the same pairs as `boundaries` does, with the same warning. Villages with the same coordinates count as a pair there too, though they have no line.
 - A question's forms are listed with the most widely used first, and then in the order of their bytes. A control character in a name or a form is printed as U+FFFD in listings and maps, and as itself by `export` and `show`.
 - `where` reads its form like a cell, so `a|b` lists both. It's refused if no village uses one of them. A form that begins with `-` needs `--` before it.
 - A visitor's unknown or repeated question is refused. A form that no village uses gets a warning, and is compared like any other.

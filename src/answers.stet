@@ -77,6 +77,12 @@ pub fn Tally.differs_more(self, other: Tally) -> Bool {
   (i128(@differed) * other.agreed, @differed) > (i128(other.differed) * @agreed, other.differed)
 }
 
+// Half of the most questions that any of these rests on, rounded up, and at least 1.
+pub fn default_min_compared(tallies: [Tally]) -> Int {
+  most = tallies.map(tally => tally.compared()).max() else 0
+  max(most.ceil_div(2), 1)
+}
+
 // The rest of this file is only for the proofs.
 
 pub spec fn agree(a: [Text], b: [Text]) -> Bool {

@@ -64,20 +64,17 @@ fn Frame.y(self, point: Point) -> Text {
   ((@north - point.y) * @scale + heading_height).to_fixed(1)
 }
 
-// With a question, it colors each village by its forms and draws just that question's boundaries.
-pub fn map(atlas: Index, question: Question?) -> Text {
-  land = Land(atlas.villages)
+// Draws these boundaries, which have the sharpest first. With the question that they were measured
+// on, it colors each village by its forms.
+pub fn map(atlas: Index, land: Land, ranked: [Boundary], question: Question?) -> Text {
   frame = Frame(atlas, land)
   var title = "Where neighboring villages differ", usages = List<Usage>()
   var note = "The heavier the line, the more of their answers differ."
-  measured = if question is some(asked) {
+  if question is some(asked) {
     title = printf.replace_control_chars(asked.name)
     note =
       "Lines divide neighbors with no form in common. Stripes are several forms, and gray is none."
     usages = usage.of_question(atlas, asked)
-    boundaries.measure(atlas, land.borders(), [asked])
-  } else {
-    boundaries.measure(atlas, land.borders(), atlas.questions)
   }
 
   forms = forms_by_plot(atlas, land, usages)
@@ -92,7 +89,7 @@ pub fn map(atlas: Index, question: Question?) -> Text {
     <clipPath id="land">{reaches(land, frame)}</clipPath>
     <g clip-path="url(#land)">
     <g stroke="white">{plots(land, frame, forms)}</g>
-    <g stroke="#6b0f1a" stroke-linecap="round">{walls(dividing(measured, land, forms), land, frame)}</g>
+    <g stroke="#6b0f1a" stroke-linecap="round">{walls(dividing(ranked, land, forms), land, frame)}</g>
     </g>
     {villages(atlas, land, frame)}{legend(usages, width)}</svg>
 
@@ -158,9 +155,9 @@ fn stripes(plot: Size, forms: [Size]) -> Html {
 // Returns a boundary for each wall that gets a line, sharpest first. Where villages share a site,
 // the pair that differs most stands for the wall, and there's no line if the plots show a form in
 // common.
-fn dividing(measured: [Boundary], land: Land, forms_of: [Set<Size>]) -> List<Boundary> {
+fn dividing(ranked: [Boundary], land: Land, forms_of: [Set<Size>]) -> List<Boundary> {
   var seen = Set<(Size, Size)>(), kept = List<Boundary>()
-  for each in boundaries.rank(measured, 1) {
+  for each in ranked {
     if each.tally.differed == 0 or each.border.wall is none { continue }
     (a, b) = (land.plot_of[each.border.a], land.plot_of[each.border.b])
     is_sharpest = seen.add((min(a, b), max(a, b)))

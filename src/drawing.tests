@@ -16,40 +16,48 @@ fn line_index() -> Index {
   Index(given, [2, 0, 3, 1])
 }
 
+// Draws every boundary that has something to compare.
+fn map_of(atlas: Index, question: Question?) -> Text {
+  land = Land(atlas.villages)
+  questions: List<Question> = if question is some(asked) { [asked] } else { atlas.questions }
+  ranked = boundaries.rank(boundaries.measure(atlas, land.borders(), questions), 1)
+  map(atlas, land, ranked, question)
+}
+
 test "a boundary is drawn only between neighbors that both answered, with no form in common" {
   atlas = line_index()
-  expect map(atlas, atlas.questions[0]).count("<line") == 0
-  expect map(atlas, atlas.questions[1]).count("<line") == 2
+  expect map_of(atlas, atlas.questions[0]).count("<line") == 0
+  expect map_of(atlas, atlas.questions[1]).count("<line") == 2
 }
 
 test "two patches with the same forms have no line between them" {
   given = survey.parse("village,latitude,longitude,q\nA,47,8,x\nB,47,8,y\nC,47,9,x\nD,47,9,y\n")
   atlas = Index(given, [0, 2, 1, 3])
-  expect map(atlas, atlas.questions[0]).count("<line") == 0
+  expect map_of(atlas, atlas.questions[0]).count("<line") == 0
 }
 
 test "the sharpest boundary is the heaviest" {
-  drawn = map(line_index(), none)
+  drawn = map_of(line_index(), none)
   expect drawn.count("<line") == 2
   expect drawn.count("stroke-width='6.00'") == 1 and drawn.count("stroke-width='1.50'") == 1
 }
 
 test "a question's map has its forms, with stripes for two and gray for none" {
   atlas = line_index()
-  drawn = map(atlas, atlas.questions[0])
+  drawn = map_of(atlas, atlas.questions[0])
   expect drawn.contains(">a (2)<") and drawn.contains(">b (2)<")
   expect drawn.count("<pattern") == 1 and drawn.count("#e6e4df") == 1
 }
 
 test "names can't break the markup" {
   atlas = line_index()
-  drawn = map(atlas, atlas.questions[1])
+  drawn = map_of(atlas, atlas.questions[1])
   expect drawn.contains(">A&amp;B<") and drawn.contains(">&lt;second&gt;<")
 }
 
 test "any survey can be drawn" (sample: Sample) {
   atlas = Index(sample.survey(), samples.shuffled_rows(0, sample.villages))
-  for drawn in [map(atlas, none), map(atlas, atlas.questions[0])] {
+  for drawn in [map_of(atlas, none), map_of(atlas, atlas.questions[0])] {
     expect not drawn.contains("NaN") and not drawn.contains("inf")
     expect drawn.count("<polygon") == Land(atlas.villages).plots.size
   }
@@ -134,7 +142,7 @@ fn rows_on_site(given: Survey, row: Size) -> List<Size> {
 
 test "each village has the color of its own forms" {
   atlas = line_index()
-  drawn = map(atlas, atlas.questions[0])
+  drawn = map_of(atlas, atlas.questions[0])
   expect forms_shown(drawn, "A&amp;B") == ["a"] and forms_shown(drawn, "C") == ["a", "b"]
   expect forms_shown(drawn, "D") == ["b"] and forms_shown(drawn, "E") == []
 }
@@ -146,7 +154,7 @@ test "a site has the colors of its villages' cells, whatever the chain" (
   given = sample.survey()
   atlas = Index(given, samples.shuffled_rows(seed, sample.villages))
   last = sample.questions - 1
-  drawn = map(atlas, atlas.questions[last])
+  drawn = map_of(atlas, atlas.questions[last])
   for row, village in given.villages {
     cells = rows_on_site(given, row).map(other => samples.cell(given, other, last)).join("")
     expect forms_shown(drawn, village.name).join("")
@@ -157,7 +165,7 @@ test "a site has the colors of its villages' cells, whatever the chain" (
 test "the map has north at the top and east at the right, at one scale" {
   // At 60°, a degree of longitude is half as long as one of latitude.
   given = survey.parse("village,latitude,longitude,q\nSW,59,8,a\nSE,59,12,a\nN,62,8,b\n")
-  drawn = map(Index(given, [2, 0, 1]), none)
+  drawn = map_of(Index(given, [2, 0, 1]), none)
 
   // The reach is 2 of the 7 degrees that fill 1,000 pixels, and the map starts at 20, 60.
   expect dot_of(drawn, "N") == Point { x: 305.7, y: 345.7 }
@@ -202,7 +210,12 @@ test "there's one line between each two neighboring patches that differ, and no 
   given = sample.survey()
   atlas = Index(given, samples.shuffled_rows(seed, sample.villages))
   question: Int? = if is_overall { none } else { sample.questions - 1 }
-  drawn = if question is some(at) { map(atlas, atlas.questions[at]) } else { map(atlas, none) }
+  drawn = if question is some(at) {
+    map_of(atlas, atlas.questions[at])
+  } else {
+    map_of(atlas, none)
+  }
+
   var lines = pieces(drawn, "<line", "/>")
   for border in Land(given.villages).borders() {
     // A patch's first village stands for it.
@@ -225,14 +238,14 @@ test "a wall that several villages share is as heavy as the pair that differs mo
     C,47,9,y,x
     D,47,10,y,y
     """)
-  drawn = map(Index(given, [3, 1, 0, 2]), none)
+  drawn = map_of(Index(given, [3, 1, 0, 2]), none)
   [light, heavy] = pieces(drawn, "<line", "/>") else panic("expected two lines")
   expect divides(drawn, light, "C", "D") and attribute(light, "stroke-width") == "1.50"
   expect divides(drawn, heavy, "B", "C") and attribute(heavy, "stroke-width") == "6.00"
 }
 
 test "the heavy line is the one between the villages that differ most" {
-  drawn = map(line_index(), none)
+  drawn = map_of(line_index(), none)
   [light, heavy] = pieces(drawn, "<line", "/>") else panic("expected two lines")
   expect divides(drawn, light, "A&amp;B", "C") and attribute(light, "stroke-width") == "1.50"
   expect divides(drawn, heavy, "D", "E") and attribute(heavy, "stroke-width") == "6.00"
@@ -240,7 +253,7 @@ test "the heavy line is the one between the villages that differ most" {
 
 test "up to 100 villages have their names printed, and all have tooltips" {
   count = each(100, 101)
-  drawn = map(Index(samples.random_survey(1, count, 1), samples.shuffled_rows(1, count)), none)
+  drawn = map_of(Index(samples.random_survey(1, count, 1), samples.shuffled_rows(1, count)), none)
   tooltips = pieces(drawn, "<title>", "</title>")
   expect tooltips.sum(names => names.count("v")) == count
   expect pieces(drawn, "text-anchor='middle'>", "</text>")
@@ -248,7 +261,7 @@ test "up to 100 villages have their names printed, and all have tooltips" {
 }
 
 test "a name is printed at its village's dot, and the land is cut off at the reach" {
-  drawn = map(line_index(), none)
+  drawn = map_of(line_index(), none)
   for village in ["A&amp;B", "C", "D", "E"] {
     [label] = pieces(drawn, "<text", "</text>").filter(text => text.ends_with(">{village}"))
       else panic("{village} doesn't have one label")
@@ -261,7 +274,7 @@ test "a name is printed at its village's dot, and the land is cut off at the rea
 
 test "a village's stripes lie side by side, and fill their pattern" {
   atlas = line_index()
-  pattern = pieces(map(atlas, atlas.questions[0]), "<pattern", "</pattern>")[0]
+  pattern = pieces(map_of(atlas, atlas.questions[0]), "<pattern", "</pattern>")[0]
   expect attribute(pattern, "width") == "10"
   expect pieces(pattern, "<rect ", " height") == ["x='0' width='5'", "x='5' width='5'"]
 }
@@ -270,7 +283,7 @@ test "a long legend fits beside the map, with a line and a color for each form" 
   var text = "village,latitude,longitude,q"
   for row in 0..60 { text.add("\nv{row},47,{row},form{row}") }
   atlas = Index(survey.parse(text), samples.shuffled_rows(1, 60))
-  drawn = map(atlas, atlas.questions[0])
+  drawn = map_of(atlas, atlas.questions[0])
   for row in 0..60 { expect forms_shown(drawn, "v{row}") == ["form{row}"] }
 
   [width, height] = pieces(drawn, "viewBox=\"0 0 ", "\"")[0].words().map(word => to_number(word))
@@ -289,7 +302,7 @@ test "one very sharp boundary doesn't wash out the others" {
   var text = "village,latitude,longitude,q0,q1,q2,q3"
   for row in 0..10 { text.add("\nv{row},47,{row},own{row},a,a,a") }
   text.add("\nv10,47,10,b,b,a,a\nv11,47,11,c,c,c,c")
-  drawn = map(Index(survey.parse(text), samples.shuffled_rows(1, 12)), none)
+  drawn = map_of(Index(survey.parse(text), samples.shuffled_rows(1, 12)), none)
   expect pieces(drawn, "stroke-width=", "/>")
     == List<Text>.filled(9, "'1.50' stroke-opacity='0.47'")
       + List<Text>.filled(2, "'6.00' stroke-opacity='1.00'")
@@ -319,7 +332,7 @@ test "a form that's a whole sentence isn't cut off in the legend" {
     B,47,9,Ich ha z wenig Münz für es Billett löse
     """)
   atlas = Index(given, [0, 1])
-  drawn = map(atlas, atlas.questions[0])
+  drawn = map_of(atlas, atlas.questions[0])
   entries = pieces(drawn, "<text", "</text>").filter(text => text.contains("Billett"))
   expect entries.size == 2
   for entry in entries { expect extent_of(entry).1 <= page_width(drawn) }
@@ -340,7 +353,7 @@ test "all of a map's text is on the page, and no name is under the legend" (
   }
 
   atlas = Index(survey.parse(text), samples.shuffled_rows(0, sample.villages))
-  for drawn in [map(atlas, none), map(atlas, atlas.questions[0])] {
+  for drawn in [map_of(atlas, none), map_of(atlas, atlas.questions[0])] {
     swatches = pieces(drawn, "<rect x=", "/>").filter(rect => rect.contains("height='16'"))
     for element in pieces(drawn, "<text", "</text>") {
       (start, end) = extent_of(element)

@@ -2,11 +2,12 @@
 import cli
 import io
 import system
-import ./boundaries
+import ./answers { Tally }
+import ./boundaries { Boundary }
 import ./chain
 import ./distances { Distances }
 import ./drawing
-import ./index { Index, Unreadable }
+import ./index { Index, Question, Unreadable }
 import ./land { Land }
 import ./placing
 import ./reports { Unknown }
@@ -34,8 +35,8 @@ data Draw {
 
 data Ranking {
   top: Positive = 10,  // how many to list
-  // leave out those with fewer than N questions that both sides answered
-  min_compared: Positive = 1,
+  // leave out those that rest on fewer than N questions, by default half of the most that any does
+  min_compared: Positive?,
 }
 
 type Positive = Int where it >= 1
@@ -114,14 +115,46 @@ spec fn earns_its_order(atlas: Index, given: Survey) -> Bool {
     or given.runs_in_order(atlas.chain) < given.runs_in_order(survey_order)
 }
 
+fn warn(message: Str) {
+  Log.line("dialectmap: warning: {system.unquoted_line(message)}")
+}
+
+// Returns the user's choice, or else the default for these results, and says what that leaves out.
+fn min_compared(chosen: Positive?, tallies: [Tally], singular: Str, plural: Str) -> Int {
+  if chosen is some(least) { return least }
+  least = answers.default_min_compared(tallies)
+  left_out = tallies.count(tally => 0 < tally.compared() < least)
+  if left_out > 0 {
+    warn(reports.left_out(left_out.with_noun(singular, plural), least))
+  }
+
+  least
+}
+
+fn rank_neighbors(
+  atlas: Index,
+  land: Land,
+  questions: [Question],
+  chosen: Positive?,
+) -> List<Boundary> {
+  all = boundaries.measure(atlas, land.borders(), questions)
+  tallies = all.map(each => each.tally)
+  boundaries.rank(all, min_compared(chosen, tallies, "pair of neighbors", "pairs of neighbors"))
+}
+
 fn list_boundaries(atlas: Index, ranking: Ranking) -> Text {
-  all = boundaries.measure(atlas, Land(atlas.villages).borders(), atlas.questions)
-  reports.sharpest(atlas, boundaries.rank(all, ranking.min_compared).first_items(ranking.top))
+  ranked = rank_neighbors(atlas, Land(atlas.villages), atlas.questions, ranking.min_compared)
+  reports.sharpest(atlas, ranked.first_items(ranking.top))
 }
 
 fn draw(atlas: Index, question: Text?) -> Text {
-  name = question else return drawing.map(atlas, none)
-  drawing.map(atlas, reports.find_question(atlas, name))
+  land = Land(atlas.villages)
+  if question is some(name) {
+    asked = reports.find_question(atlas, name)
+    drawing.map(atlas, land, rank_neighbors(atlas, land, [asked], 1), asked)
+  } else {
+    drawing.map(atlas, land, rank_neighbors(atlas, land, atlas.questions, none), none)
+  }
 }
 
 fn place(atlas: Index, visitor: cli.FileOrDash, ranking: Ranking) -> Text {
@@ -130,12 +163,13 @@ fn place(atlas: Index, visitor: cli.FileOrDash, ranking: Ranking) -> Text {
   replies = read_text(name, contents, text => placing.parse_replies(atlas, text))
   for reply in replies {
     for form in placing.unheard_forms(atlas, reply) {
-      warning = reports.unheard(form, atlas.questions[reply.question].name)
-      Log.line("dialectmap: warning: {system.unquoted_line(warning)}")
+      warn(reports.unheard(form, atlas.questions[reply.question].name))
     }
   }
 
-  reports.homes(atlas, placing.rank(atlas, replies, ranking.min_compared).first_items(ranking.top))
+  all = placing.measure(atlas, replies)
+  least = min_compared(ranking.min_compared, all.map(each => each.tally), "village", "villages")
+  reports.homes(atlas, placing.rank(all, least).first_items(ranking.top))
 }
 
 // Runs are unpacked as they're needed, so `query` can find damage too.

@@ -157,10 +157,10 @@ test "a ranking lists ten or --top, of those that rest on --min-compared questio
     expect run_command("build stairs.csv -o stairs").exit_code == 0
     visitor = run_command("show stairs v12").stdout
     for (options, top, least) in [
-      ("", 10, 1),
-      ("--top 1", 1, 1),
-      ("--top 11", 11, 1),
-      ("--top 99", 99, 1),
+      ("--min-compared 1", 10, 1),
+      ("--min-compared 1 --top 1", 1, 1),
+      ("--min-compared 1 --top 11", 11, 1),
+      ("--min-compared 1 --top 99", 99, 1),
       ("--min-compared 2", 10, 2),
       ("--min-compared 5 --top 3", 3, 5),
       ("--min-compared 12", 10, 12),
@@ -244,6 +244,49 @@ test "barely surveyed villages don't top the rankings, unless they're asked for"
       ],
     )
   })
+}
+
+test "the default is half of the most that a result rests on, rounded up" with scenarios {
+  with_atlas(staircase(), () => {
+    // The most is 12 for a pair, and 13 for a village.
+    expect run_command("boundaries atlas --top 1") == warned(
+      ["left out 5 pairs of neighbors with fewer than 6 questions to compare (see --min-compared)"],
+      [
+        "village  neighbor    km  unlike  differ  agree",
+        "v6       v5        75.8   16.6%       1      5",
+      ],
+    )
+
+    homes = run_command("place atlas -", input: run_command("show atlas v12").stdout)
+    expect listed(homes).map(words => words[0]) == ["v12", "v11", "v10", "v9", "v8", "v7", "v6"]
+    expect told_left_out(homes) == [6]
+  })
+}
+
+test "a pair that's left out has no line on the overall map, and no part in the weights"
+    with scenarios {
+  // A and B differ on the only question that A answered. The other pairs differ on half and a
+  // quarter.
+  text = "village,latitude,longitude,q,r,s,t\nA,47,8,y,,,\nB,47,9,x,x,x,x\nC,47,10,x,x,y,y\nD,47,11,x,y,y,y\n"
+  with_atlas(text, () => {
+    drawn = run_command("draw atlas")
+    expect line_widths(drawn) == ["1.50", "6.00"]
+    expect drawn.stderr
+      == warned(
+        [
+          "left out 1 pair of neighbors with fewer than 2 questions to compare (see --min-compared)",
+        ],
+        [],
+      ).stderr
+
+    of_question = run_command("draw atlas -q q")
+    expect line_widths(of_question) == ["6.00"] and of_question.stderr == ""
+  })
+}
+
+fn line_widths(drawn: CommandResult) -> List<Text> {
+  expect drawn.exit_code == 0
+  drawn.stdout.split_text("stroke-width='").list()[1..].map(rest => copy rest.cut('\'').0)
 }
 
 // A line of a ranking ends with the two counts.

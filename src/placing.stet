@@ -39,54 +39,37 @@ pub fn unheard_forms(atlas: Index, reply: Reply) -> List<Text> {
   reply.forms.filter(form => not heard.has(form))
 }
 
-// Lists the villages that could be compared on at least `min_compared` questions, best first.
-pub fn rank(atlas: Index, replies: [Reply], min_compared: Int) -> List<Match> {
-  require min_compared >= 1
-
+// Compares the visitor with each village, in the survey's order.
+pub fn measure(atlas: Index, replies: [Reply]) -> List<Match> {
   claim if every question in atlas.questions { atlas.can_read(question) } { succeeds }
 
   // A village's tally counts the replies that it agrees with and those that it differs from.
   claim if succeeds {
-    every each in result {
-      each.row < atlas.villages.size
-        and is_tally_at(atlas, replies, atlas.position_of(each.row), each.tally)
+    result.size == atlas.villages.size and every row, each in result {
+      each.row == row and is_tally_at(atlas, replies, atlas.position_of(row), each.tally)
     }
   }
-
-  // It's listed once if there are enough of those, and otherwise not at all.
-  claim if succeeds {
-    result.all_distinct(each => each.row) and every row in 0..atlas.villages.size {
-      (any each in result { each.row == row })
-        == (agreements(atlas, replies, atlas.position_of(row))
-            + disagreements(atlas, replies, atlas.position_of(row))
-          >= min_compared)
-    }
-  }
-
-  claim if succeeds { result.sorted((a, b) => answers.is_closer(a.tally, b.tally)) }
 
   tallies = tally_by_position(atlas, replies)
-  var matches = List<Match>()
-  for row, position in atlas.positions() {
-    invariant every each in matches {
-      each.row < row
-        and each.tally.compared() >= min_compared
-        and each.tally == tallies[atlas.position_of(each.row)]
-    }
+  positions = atlas.positions()
+  List.filled_by(positions.size, row => Match { row, tally: tallies[positions[row]] })
+}
 
-    invariant every earlier in 0..row {
-      if tallies[atlas.position_of(earlier)].compared() >= min_compared {
-        any each in matches { each.row == earlier }
-      }
-    }
+// Lists the villages that could be compared on at least `min_compared` questions, best first.
+pub fn rank(matches: [Match], min_compared: Int) -> List<Match> {
+  require min_compared >= 1
 
-    tally = tallies[position]
-    if tally.compared() >= min_compared { matches.push(Match { row, tally }) }
-  }
+  claim is_permutation(
+    result,
+    matches.filter(each => each.tally.agreed + each.tally.differed >= min_compared),
+  )
 
-  prove every a in matches {
-    every b in matches {
-      every c in matches {
+  claim result.sorted((a, b) => answers.is_closer(a.tally, b.tally))
+
+  var ranked = matches.filter(each => each.tally.compared() >= min_compared)
+  prove every a in ranked {
+    every b in ranked {
+      every c in ranked {
         not answers.is_closer(a.tally, c.tally)
           or answers.is_closer(a.tally, b.tally)
           or answers.is_closer(b.tally, c.tally)
@@ -96,8 +79,8 @@ pub fn rank(atlas: Index, replies: [Reply], min_compared: Int) -> List<Match> {
     answers.tallies_are_ordered(a.tally, b.tally, c.tally)
   }
 
-  matches.sort_with((a, b) => a.tally.agrees_more(b.tally))
-  matches
+  ranked.sort_with((a, b) => a.tally.agrees_more(b.tally))
+  ranked
 }
 
 // A run takes two steps however long it is: its verdict is counted where it starts, and taken back

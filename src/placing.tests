@@ -23,7 +23,7 @@ test "the ranking is what counting in the survey gives" (
     (F64(each.tally.differed) / F64(each.tally.agreed + each.tally.differed), -each.tally.agreed)
   })
 
-  expect rank(atlas, parse_replies(atlas, text), least) == expected
+  expect rank(measure(atlas, parse_replies(atlas, text)), least) == expected
 }
 
 test "a mistake in the visitor's file is reported with its line" {

@@ -89,6 +89,12 @@ fn usage_lines(atlas: Index, used: Usage) -> Text {
 
 pub fn unheard(form: Str, question: Str) -> Text { "no village says \"{form}\" for \"{question}\"" }
 
+// `results` is a count with its noun, such as "2 villages".
+pub fn left_out(results: Str, min_compared: Int) -> Text {
+  "left out {results} with fewer than {min_compared.with_commas()} questions to compare"
+    + " (see --min-compared)"
+}
+
 pub fn sharpest(atlas: Index, ranked: [Boundary]) -> Text {
   if ranked.is_empty() {
     return "No neighbors answered enough of the same questions.\n"
