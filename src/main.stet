@@ -31,7 +31,9 @@ data Build {
 
 data Draw {
   question: Text?,  // map the forms of just this question
-}
+  // leave out pairs that rest on fewer than N questions, by default half of the most that any does
+  min_compared: Positive?,
+} where question is none or min_compared is none, "--min-compared can't be given with --question"
 
 data Ranking {
   top: Positive = 10,  // how many to list
@@ -147,13 +149,18 @@ fn list_boundaries(atlas: Index, ranking: Ranking) -> Text {
   reports.sharpest(atlas, ranked.first_items(ranking.top))
 }
 
-fn draw(atlas: Index, question: Text?) -> Text {
+fn draw(atlas: Index, options: Draw) -> Text {
   land = Land(atlas.villages)
-  if question is some(name) {
+  if options.question is some(name) {
     asked = reports.find_question(atlas, name)
     drawing.map(atlas, land, rank_neighbors(atlas, land, [asked], 1), asked)
   } else {
-    drawing.map(atlas, land, rank_neighbors(atlas, land, atlas.questions, none), none)
+    drawing.map(
+      atlas,
+      land,
+      rank_neighbors(atlas, land, atlas.questions, options.min_compared),
+      none,
+    )
   }
 }
 
@@ -192,7 +199,7 @@ fn run(command: Command) -> Text {
     :questions(file) => ask(file, atlas => reports.questions(atlas))
     :where(file, question, form) => ask(file, atlas => reports.where_used(atlas, question, form))
     :boundaries(file, ranking) => ask(file, atlas => list_boundaries(atlas, ranking))
-    :draw(file, options) => ask(file, atlas => draw(atlas, options.question))
+    :draw(file, options) => ask(file, atlas => draw(atlas, options))
     :place(file, visitor, ranking) => ask(file, atlas => place(atlas, visitor, ranking))
   }
 }

@@ -279,6 +279,11 @@ test "a pair that's left out has no line on the overall map, and no part in the 
         [],
       ).stderr
 
+    for (least, widths) in [(1, "0.38 1.50 6.00"), (4, "1.50 6.00"), (5, "")] {
+      chosen = run_command("draw atlas --min-compared {least}")
+      expect line_widths(chosen).join(" ") == widths and chosen.stderr == ""
+    }
+
     of_question = run_command("draw atlas -q q")
     expect line_widths(of_question) == ["6.00"] and of_question.stderr == ""
   })
@@ -287,6 +292,20 @@ test "a pair that's left out has no line on the overall map, and no part in the 
 fn line_widths(drawn: CommandResult) -> List<Text> {
   expect drawn.exit_code == 0
   drawn.stdout.split_text("stroke-width='").list()[1..].map(rest => copy rest.cut('\'').0)
+}
+
+test "draw refuses --min-compared below 1, or for a question's map" with scenarios {
+  (options, message) = each(
+    ("--min-compared 0", "must be at least 1"),
+    ("--min-compared 1 --question apple", "can't be given with --question"),
+    ("-q apple --min-compared 2", "can't be given with --question"),
+  )
+  with_index(() => {
+    expect run_command("draw line {options}") == CommandResult {
+      exit_code: 2,
+      stderr: "dialectmap: --min-compared {message} (see --help)\n",
+    }
+  })
 }
 
 // A line of a ranking ends with the two counts.
