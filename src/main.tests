@@ -346,6 +346,37 @@ test "a result is left out, and counted, just if another rests on over twice as 
   })
 }
 
+// Five villages in an L, and Zug, whose longitude should be 8.45.
+const slipped_survey = """
+  village,latitude,longitude,butter,onion,milk
+  Au,47.2,8.0,Anke,Zibele,Miuch
+  Berg,47.1,8.0,Anke,Zibele,Milch
+  Dorf,47.0,8.0,Anke,Zibele,Milch
+  Egg,47.0,8.15,Anke,Bölle,Milch
+  Feld,47.0,8.3,Putter,Bölle,Melch
+  Zug,47.0,84.5,Schmalz,Belle,Möuch
+
+  """
+
+test "a slip in one coordinate doesn't make neighbors of distant villages" with scenarios {
+  with_atlas(slipped_survey, () => {
+    expect run_command("build survey.csv --out atlas") == printed([
+      "Runs in the survey's order  10",
+      "After chaining              10",
+      "After 0 reversals           10",
+      "Packed 6 villages and 3 questions into 219 bytes.",
+    ])
+
+    expect run_command("boundaries atlas") == printed([
+      "village  neighbor    km  unlike  differ  agree",
+      "Egg      Feld      11.4   66.6%       2      1",
+      "Au       Berg      11.1   33.3%       1      2",
+      "Dorf     Egg       11.4   33.3%       1      2",
+      "Berg     Dorf      11.1    0.0%       0      3",
+    ])
+  })
+}
+
 test "a ranking's options have to be at least 1" with scenarios {
   command = each("boundaries line", "place line -")
   option = each("--top", "--min-compared")
