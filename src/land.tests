@@ -76,6 +76,28 @@ test "on a grid of any spacing, each village has the four around it, even with o
   expect neighbors_among(places).filter(pair => pair.1 < 36) == expected
 }
 
+type Strays = Int where 1 <= it <= 3
+
+test "far-off villages have no neighbors, and don't change anyone else's" (
+  sample: Sample,
+  strays: Strays,
+  seed: u32,
+) {
+  // The sites mirror each other about 46°, so that's the mean latitude with the strays or without.
+  // No hop among them is ten times another.
+  var places = List<(F64, F64)>()
+  for site in samples.shuffled_rows(sample.seed, 15)[..max(sample.villages, 2)] {
+    (north, east) = (0.05 + 0.1 * F64(site / 5), 8.0 + 0.1 * F64(site % 5))
+    places.extend([(46.0 + north, east), (46.0 - north, east)])
+  }
+
+  far = List.filled_by(strays, at => (46.0, [20.0, -30.0, 170.0][at] + F64(seed % 100) / 10.0))
+  expected = neighbors_among(places)
+  expect neighbors_among(places + far) == expected
+  expect neighbors_among(far + places).map(((a, b)) => (a - strays, b - strays))
+    == expected.map(((a, b)) => (Int(a), Int(b)))
+}
+
 // The plain search below starts from the survey's coordinates, and calls nothing in land.stet.
 
 // Kilometers east and north.
