@@ -1,7 +1,7 @@
 # Notes
 
 ## Open questions
-- **How far apart can neighbors be?** Here there's one reach for the whole map, and the most remote village sets it. So one outlier, or one slip in a coordinate, makes neighbors of distant villages elsewhere, and those tend to top `boundaries`. In a trial with 600 villages, swapping one's latitude and longitude replaced the whole top ten, and four of the new pairs were other villages, 74 to 119 km apart. The km column shows it. The alternative is a limit that the user gives, or a reach that goes by the local spacing.
+- **Should a far-off village count in the mean latitude?** Here it does, and that sets the length of a degree of longitude for the whole map. With Zug's coordinates swapped in the example survey, distances from east to west grow by 2%, and one close call changes: Baden and Luzern are neighbors in place of Aarau and Zürich. The effect is larger in a smaller survey. The alternative is the median latitude, which would slightly change the distances in every atlas.
 
 ## Rules that must always hold
 1. Every village's answers read back exactly as the survey gave them, including those with two forms or none.
@@ -24,12 +24,13 @@
 - `build` replaces whatever file `--out` names, unless that's the survey that it's reading. If it can't print its summary, it exits with 1, though the new index is saved.
 - `export` writes the survey's own order of rows, with commas, LF and only the quotes that are needed.
 - The first chain starts at the survey's first village, and keeps going to the remaining one with the highest share of identical answers.
-- Each point of the map belongs to the nearest village within reach, and villages are neighbors if their land shares more than a single point. The reach is two thirds of the longest hop that's needed to connect all the villages. Villages with the same coordinates are neighbors, and share their other neighbors.
+- Each point of the map belongs to the nearest village within reach, and villages are neighbors if their land shares more than a single point. Villages with the same coordinates are one site: they're neighbors, share their other neighbors, and have no hop between them. With only one site, the default reach is 1 km.
 - The map is treated as flat, which suits a country, and doesn't wrap at 180° of longitude. A degree of longitude is as long as it is at the sites' mean latitude, and coordinates are rounded to about a centimeter. A wall that's only centimeters long can be missed if its other village is on another continent.
 - In a ranking, equal shares go by the number of agreements (or for boundaries, disagreements), and then by the survey's order. A village or a pair with nothing to compare isn't listed. Percentages are rounded down.
 - The overall map leaves out the same pairs as `boundaries` does, with the same warning. Villages with the same coordinates count as a pair there too, though they have no line.
 - A question's forms are listed with the most widely used first, and then in the order of their bytes. A control character in a name or a form is printed as U+FFFD in listings and maps, and as itself by `export` and `show`.
 - `where` reads its form like a cell, so `a|b` lists both. It's refused if no village uses one of them. A form that begins with `-` needs `--` before it.
 - A visitor's unknown or repeated question is refused. A form that no village uses gets a warning, and is compared like any other.
+- A map shows every village at one scale, so a far-off one makes the rest small.
 - A map's page grows to hold its title, its legend and the villages' names. Their widths are estimated, at 0.7 of the font's size for each letter.
 - A map prints the villages' names if there are at most 100, and otherwise has them as tooltips. Villages with the same coordinates share one patch, which has all their forms. A question's map has no line between two patches with a form in common, and on the overall map their line is that of the pair of villages that differs most.

@@ -14,6 +14,9 @@ const steps_per_degree = 10_000_000.0
 // Any share over a half lets two villages meet across the widest gap.
 const reach_per_gap = 2.0 / 3.0
 
+// A hop of more than this many times the median leads to a far-off site, and doesn't set the reach.
+const most_hop_per_median = 10.0
+
 // Where two villages' land meets only at a point, rounding can make it overlap by less than this
 // share of the reach.
 const rounding = 1e-9
@@ -56,7 +59,7 @@ pub fn Land.new(villages: [Village]) -> Land {
 
   sites = project(rows_at.keys())
   rows = rows_at.values()
-  reach = if sites.size == 1 { 1.0 } else { reach_per_gap * widest_gap(sites) }
+  reach = default_reach(sites)
   plots = parallel.filled_by(sites.size, at => {
     Plot { site: sites[at], rows: rows[at], outline: outline_of(sites[at], sites, reach) }
   })
@@ -86,16 +89,27 @@ fn project(places: [(Int, Int)]) -> List<Point> {
   })
 }
 
-// The longest hop that's needed to get from any site to any other, by Prim's algorithm.
-fn widest_gap(sites: [Point]) -> F64 {
-  var waiting = sites[1..].map(site => (site, site.distance_squared(sites[0]))), widest = 0.0
+fn default_reach(sites: [Point]) -> F64 {
+  if sites.size == 1 { return 1.0 }
+  hops = connecting_hops(sites).sorted_by(hop => hop)
+  median = hops[(hops.size - 1) / 2]
+
+  // A hop that's right at the limit counts, however it was rounded.
+  limit = most_hop_per_median * median * (1.0 + rounding)
+  widest_gap = hops.last_where(hop => hop <= limit) else panic("the median is within the limit")
+  reach_per_gap * widest_gap
+}
+
+// The lengths of the shortest hops that get from any site to any other, by Prim's algorithm.
+fn connecting_hops(sites: [Point]) -> List<F64> {
+  var waiting = sites[1..].map(site => (site, site.distance_squared(sites[0]))), hops = List<F64>()
   while waiting.find_min_by(each => each.1) is some(nearest) {
     (joined, gap) = waiting.swap_remove(nearest)
-    widest = max(widest, gap)
+    hops.push(gap.sqrt())
     for edit each in waiting { each.1 = min(each.1, each.0.distance_squared(joined)) }
   }
 
-  widest.sqrt()
+  hops
 }
 
 // Starts with a square, and cuts off whatever is nearer to another site.

@@ -1,12 +1,12 @@
+import random
 import ./samples { Sample }
 
-fn neighbors_among(places: [(F64, F64)]) -> List<(Size, Size)> {
-  var villages = List<Village>()
-  for (north, east) in places {
-    villages.push(Village { name: "v", latitude: "{north}", longitude: "{east}" })
-  }
+fn villages_at(places: [(F64, F64)]) -> List<Village> {
+  places.map(((north, east)) => Village { name: "v", latitude: "{north}", longitude: "{east}" })
+}
 
-  Land(villages).borders().map(border => (border.a, border.b))
+fn neighbors_among(places: [(F64, F64)]) -> List<(Size, Size)> {
+  Land(villages_at(places)).borders().map(border => (border.a, border.b))
 }
 
 test "villages that meet only at a corner aren't neighbors" {
@@ -46,6 +46,25 @@ test "land reaches two thirds of the longest hop that connects the villages" {
   }
 }
 
+// Whether the last of some villages in a line has a neighbor. The hops are in tenths of a degree.
+fn is_last_reached(start: F64, hops: [F64]) -> Bool {
+  places = List.filled_by(hops.size + 1, at => (47.0, start + hops[..at].sum() / 10.0))
+  neighbors_among(places).any(pair => pair.1 == hops.size)
+}
+
+test "a hop counts for the reach if it's at most ten times the median" {
+  start = F64(each(0..40)) * 0.7
+  expect is_last_reached(start, [1.0, 10.0]) and not is_last_reached(start, [1.0, 10.000001])
+  expect is_last_reached(start, [1.0, 3.0, 30.0]) and not is_last_reached(start, [1.0, 3.0, 31.0])
+
+  // Of an even number, the median is the shorter of the middle two.
+  expect is_last_reached(start, [3.0, 1.0, 7.0, 30.0])
+  expect not is_last_reached(start, [3.0, 1.0, 7.0, 31.0])
+
+  // Villages on one site have no hop between them.
+  expect is_last_reached(start, [0.0, 0.0, 0.0, 1.0, 10.0])
+}
+
 test "villages whose reaches only touch aren't neighbors" {
   // The longest hop is 0.3° of longitude, and the seventh and ninth villages are 0.4° apart.
   places = [
@@ -72,8 +91,9 @@ test "on a grid of any spacing, each village has the four around it, even with o
     if at / 6 < 5 { expected.push((at, at + 6)) }
   }
 
-  if each(false, true) { places.push((-47.0, -170.0)) }
-  expect neighbors_among(places).filter(pair => pair.1 < 36) == expected
+  far = [(-47.0, -170.0)]
+  expect neighbors_among(places) == expected and neighbors_among(places + far) == expected
+  expect neighbors_among(far + places).map(((a, b)) => (Size(a - 1), Size(b - 1))) == expected
 }
 
 type Strays = Int where 1 <= it <= 3
@@ -115,18 +135,23 @@ fn to_number(text: Str) -> F64 { text.to_float() else panic("{text} isn't a numb
 
 fn km_between(a: Site, b: Site) -> F64 { (a.0 - b.0).hypot(a.1 - b.1) }
 
-// Finds, for each pair of sites, the longest hop on the best route between them.
+// Takes the pairs of sites from the closest up, and keeps each hop that joins two groups.
 fn plain_reach(sites: [Site]) -> F64 {
-  var hops = sites.map(a => sites.map(b => km_between(a, b)))
-  for via in 0..sites.size {
-    for a in 0..sites.size {
-      for b in 0..sites.size {
-        hops[a][b] = min(hops[a][b], max(hops[a][via], hops[via][b]))
-      }
-    }
+  var pairs = List<(F64, Size, Size)>()
+  for a in 0..sites.size {
+    for b in 0..a { pairs.push((km_between(sites[a], sites[b]), a, b)) }
   }
 
-  (hops[0].max() else 0.0) * 2.0 / 3.0
+  var group_of = List<Size>.filled_by(sites.size, site => site), hops = List<F64>()
+  for (km, a, b) in pairs.sorted_by(pair => pair.0) {
+    (kept, merged) = (group_of[a], group_of[b])
+    if kept != merged and km > 0.0 { hops.push(km) }
+    group_of = group_of.map(group => if group == merged { kept } else { group })
+  }
+
+  if hops.is_empty() { return 1.0 }
+  median = hops[if hops.size % 2 == 0 { hops.size / 2 - 1 } else { hops.size / 2 }]
+  (hops.filter(km => km < 10.0 * median + 1e-9).max() else 0.0) * 2.0 / 3.0
 }
 
 // Works along the line that's as far from one site as from the other, and returns the length of the
@@ -154,8 +179,22 @@ fn plain_wall_length(sites: [Site], reach: F64, a: Site, b: Site) -> F64 {
   high - low
 }
 
-test "the neighbors and their distances are those that a plain search finds" (sample: Sample) {
-  villages = sample.survey().villages
+// The hops between these are so uneven that some are near ten times the median, or far over it.
+fn scattered_villages(sample: Sample) -> List<Village> {
+  offsets = [0.0, 0.01, 0.02, 0.03, 0.05, 0.13, 0.15, 0.35, 3.0]
+  var rng = random.new(sample.seed), places = List<(F64, F64)>()
+  for _ in 0..sample.villages {
+    places.push((46.0 + offsets[rng.below(sample.kinds)], 8.0 + offsets[rng.below(9)]))
+  }
+
+  villages_at(places)
+}
+
+test "the neighbors and their distances are those that a plain search finds" (
+  sample: Sample,
+  is_scattered: Bool,
+) {
+  villages = if is_scattered { scattered_villages(sample) } else { sample.survey().villages }
   sites = plain_sites(villages)
   reach = plain_reach(sites)
   var expected = List<(Size, Size)>()
@@ -174,7 +213,8 @@ test "the neighbors and their distances are those that a plain search finds" (sa
   }
 }
 
-test "no village is cut off from the others" (sample: Sample) {
+test "no village is cut off from the others, unless it's far off" (sample: Sample) {
+  // On the samples' grid, no hop is ten times another.
   borders = Land(sample.survey().villages).borders()
   var reached = Set<Size>.of([0])
   for _ in 0..sample.villages {
