@@ -25,6 +25,7 @@
 - `export` writes the survey's own order of rows, with commas, LF and only the quotes that are needed.
 - The first chain starts at the survey's first village, and keeps going to the remaining one with the highest share of identical answers.
 - Each point of the map belongs to the nearest village within reach, and villages are neighbors if their land shares more than a single point. Villages with the same coordinates are one site: they're neighbors, share their other neighbors, and have no hop between them. With only one site, the default reach is 1 km.
+- The warning about villages with no neighbor goes by the map alone, whatever they answered. A survey of one village doesn't get it, and nor do far-off villages that are each other's neighbors.
 - The map is treated as flat, which suits a country, and doesn't wrap at 180° of longitude. A degree of longitude is as long as it is at the sites' mean latitude, and coordinates are rounded to about a centimeter. A wall that's only centimeters long can be missed if its other village is on another continent.
 - In a ranking, equal shares go by the number of agreements (or for boundaries, disagreements), and then by the survey's order. A village or a pair with nothing to compare isn't listed. Percentages are rounded down.
 - The overall map leaves out the same pairs as `boundaries` does, with the same warning. Villages with the same coordinates count as a pair there too, though they have no line.

@@ -175,6 +175,17 @@ pub fn Land.borders(self) -> List<Border> {
   borders
 }
 
+// The rows of the villages that are on none of these borders, in the survey's order.
+pub fn Land.isolated_rows(self, borders: [Border]) -> List<Size> {
+  var has_neighbor = List.filled(@plot_of.size, false)
+  for border in borders {
+    has_neighbor[border.a] = true
+    has_neighbor[border.b] = true
+  }
+
+  List<Size>.filled_by(@plot_of.size, row => row).filter(row => not has_neighbor[row])
+}
+
 fn is_real_wall(from: Point, to: Point, site: Point, reach: F64) -> Bool {
   slack = min(rounding * reach, most_rounding_km)
   if from.distance(to) <= slack { return false }

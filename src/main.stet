@@ -139,7 +139,11 @@ fn rank_neighbors(
   questions: [Question],
   chosen: Positive?,
 ) -> List<Boundary> {
-  all = boundaries.measure(atlas, land.borders(), questions)
+  borders = land.borders()
+  all = boundaries.measure(atlas, borders, questions)
+  isolated = land.isolated_rows(borders)
+  if atlas.villages.size > 1 and not isolated.is_empty() { warn(reports.isolated(atlas, isolated)) }
+
   tallies = all.map(each => each.tally)
   boundaries.rank(all, min_compared(chosen, tallies, "pair of neighbors", "pairs of neighbors"))
 }

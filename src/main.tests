@@ -198,9 +198,12 @@ fn with_atlas(text: Str, scene: fn()) {
   })
 }
 
-fn warned(warnings: [Str], lines: [Str]) -> CommandResult {
-  stderr = warnings.map(warning => "dialectmap: warning: {warning}\n").join("")
-  CommandResult { ..printed(lines), stderr }
+fn warnings(messages: [Str]) -> Text {
+  messages.map(message => "dialectmap: warning: {message}\n").join("")
+}
+
+fn warned(messages: [Str], lines: [Str]) -> CommandResult {
+  CommandResult { ..printed(lines), stderr: warnings(messages) }
 }
 
 test "barely surveyed villages don't top the rankings, unless they're asked for" with scenarios {
@@ -271,13 +274,9 @@ test "a pair that's left out has no line on the overall map, and no part in the 
   with_atlas(text, () => {
     drawn = run_command("draw atlas")
     expect line_widths(drawn) == ["1.50", "6.00"]
-    expect drawn.stderr
-      == warned(
-        [
-          "left out 1 pair of neighbors with fewer than 2 questions to compare (see --min-compared)",
-        ],
-        [],
-      ).stderr
+    expect drawn.stderr == warnings([
+      "left out 1 pair of neighbors with fewer than 2 questions to compare (see --min-compared)",
+    ])
 
     for (least, widths) in [(1, "0.38 1.50 6.00"), (4, "1.50 6.00"), (5, "")] {
       chosen = run_command("draw atlas --min-compared {least}")
@@ -367,13 +366,66 @@ test "a slip in one coordinate doesn't make neighbors of distant villages" with 
       "Packed 6 villages and 3 questions into 219 bytes.",
     ])
 
-    expect run_command("boundaries atlas") == printed([
-      "village  neighbor    km  unlike  differ  agree",
-      "Egg      Feld      11.4   66.6%       2      1",
-      "Au       Berg      11.1   33.3%       1      2",
-      "Dorf     Egg       11.4   33.3%       1      2",
-      "Berg     Dorf      11.1    0.0%       0      3",
-    ])
+    expect run_command("boundaries atlas") == warned(
+      ["1 village has no neighbor: Zug"],
+      [
+        "village  neighbor    km  unlike  differ  agree",
+        "Egg      Feld      11.4   66.6%       2      1",
+        "Au       Berg      11.1   33.3%       1      2",
+        "Dorf     Egg       11.4   33.3%       1      2",
+        "Berg     Dorf      11.1    0.0%       0      3",
+      ],
+    )
+  })
+}
+
+test "a village with no neighbor is still drawn, and takes part in everything else" with scenarios {
+  with_atlas(slipped_survey, () => {
+    for command in ["draw atlas", "draw atlas -q milk"] {
+      drawn = run_command(command)
+      expect drawn.exit_code == 0 and drawn.stdout.count("<polygon") == 6
+      expect drawn.stdout.contains("<title>Zug</title>")
+    }
+
+    expect run_command("where atlas milk Möuch") == printed(["Möuch: 1 village", "  Zug"])
+    expect ranking("place atlas - --top 1", "question,answer\nmilk,Möuch\n")
+      == [["Zug", "100.0%", "1", "0"]]
+    expect run_command("draw atlas -q pear") == refused("there's no question \"pear\"")
+  })
+}
+
+test "the villages with no neighbor are counted, and the first ten are named in the survey's order"
+    with scenarios {
+  count = each(2, 10, 11)
+  tail = each("", "ü".repeat(200))
+
+  // The strays take turns with pairs of close villages, which answered nothing.
+  var text = "village,latitude,longitude,q", names = List<Text>()
+  for at in reverse 0..count {
+    names.push("far{at}{tail}")
+    text.add(
+      "\nfar{at}{tail},47,{20 + 10 * at},{at % 2}\na{at},47.{at.zero_pad(2)},8,\nb{at},47.{at.zero_pad(2)},8.01,"
+    )
+  }
+
+  named = names.first_items(10).join(", ") + if count > 10 { ", ..." } else { "" }
+  with_atlas(text, () => {
+    for command in ["boundaries atlas --top 1", "draw atlas", "draw atlas -q q"] {
+      result = run_command(command)
+      expect result.exit_code == 0
+      expect result.stderr == warnings(["{count} villages have no neighbor: {named}"])
+    }
+  })
+}
+
+test "there's no warning for a survey of one village, or for villages that share a site"
+    with scenarios {
+  rows = each("A,47,8,x", "A,47,8,x\nB,47,8,x", "A,47,8,x\nB,47,8.1,x\nC,47,80,x\nD,47,80,x")
+  with_atlas("village,latitude,longitude,q\n{rows}", () => {
+    for command in ["boundaries atlas", "draw atlas", "draw atlas -q q"] {
+      result = run_command(command)
+      expect result.exit_code == 0 and result.stderr == ""
+    }
   })
 }
 

@@ -11,6 +11,8 @@ import ./placing { Match }
 import ./survey { Survey }
 import ./usage { Usage }
 
+const max_isolated_names = 10
+
 // The user named something that the index doesn't have.
 pub data Unknown { message: Text }
 
@@ -93,6 +95,12 @@ pub fn unheard(form: Str, question: Str) -> Text { "no village says \"{form}\" f
 pub fn left_out(results: Str, min_compared: Int) -> Text {
   "left out {results} with fewer than {min_compared.with_commas()} questions to compare"
     + " (see --min-compared)"
+}
+
+pub fn isolated(atlas: Index, rows: [Size]) -> Text {
+  names = rows.first_items(max_isolated_names).map(row => atlas.villages[row].name).join(", ")
+  more = if rows.size > max_isolated_names { ", ..." } else { "" }
+  "{rows.size.with_noun("village has", "villages have")} no neighbor: {names}{more}"
 }
 
 pub fn sharpest(atlas: Index, ranked: [Boundary]) -> Text {
