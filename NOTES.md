@@ -11,6 +11,7 @@
 5. What I'm told from the runs is what I'd get by counting in the survey itself.
 6. A damaged index is refused, and a failed build never harms my survey or the index that I had.
 7. If any result has something to compare, the default for `--min-compared` never leaves a ranking empty.
+8. Two villages are never neighbors if they're more than twice the reach apart.
 
 ## Other rules
 - A gap is stored as a run like any other answer, and counts in the total of runs. So villages with the same gaps are drawn together in the chain.

@@ -24,6 +24,9 @@ const rounding = 1e-9
 // However far the reach is, a wall between sites that are a centimeter apart isn't such an overlap.
 const most_rounding_km = 1e-8
 
+// A reach that the user chose, in kilometers.
+pub type Reach = F64 where 0.001 <= it <= 20_000.0, "must be a number from 0.001 to 20000"
+
 // Kilometers east and north.
 pub data Point { x: F64, y: F64 }
 
@@ -49,7 +52,7 @@ fn Point.toward(self, other: Point, share: F64) -> Point {
   Point { x: @x + (other.x - @x) * share, y: @y + (other.y - @y) * share }
 }
 
-pub fn Land.new(villages: [Village]) -> Land {
+pub fn Land.new(villages: [Village], chosen_reach: Reach? = none) -> Land {
   require villages.size > 0
 
   var rows_at = Map<(Int, Int), List<Size>>()
@@ -59,7 +62,7 @@ pub fn Land.new(villages: [Village]) -> Land {
 
   sites = project(rows_at.keys())
   rows = rows_at.values()
-  reach = default_reach(sites)
+  reach: F64 = chosen_reach else default_reach(sites)
   plots = parallel.filled_by(sites.size, at => {
     Plot { site: sites[at], rows: rows[at], outline: outline_of(sites[at], sites, reach) }
   })

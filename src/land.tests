@@ -190,13 +190,21 @@ fn scattered_villages(sample: Sample) -> List<Village> {
   villages_at(places)
 }
 
+// Half of the choices are the default.
+fn chosen_reach(choice: u8) -> Reach? {
+  if choice % 2 == 0 { return none }
+  Reach([0.001, 0.6, 4.0, 7.0, 12.0, 30.0, 500.0, 20_000.0][choice / 2 % 8])
+}
+
 test "the neighbors and their distances are those that a plain search finds" (
   sample: Sample,
   is_scattered: Bool,
+  choice: u8,
 ) {
   villages = if is_scattered { scattered_villages(sample) } else { sample.survey().villages }
   sites = plain_sites(villages)
-  reach = plain_reach(sites)
+  chosen = chosen_reach(choice)
+  reach: F64 = chosen else plain_reach(sites)
   var expected = List<(Size, Size)>()
   for a in 0..sites.size {
     for b in a + 1..sites.size {
@@ -206,10 +214,20 @@ test "the neighbors and their distances are those that a plain search finds" (
     }
   }
 
-  borders = Land(villages).borders()
+  borders = Land(villages, chosen).borders()
   expect borders.map(border => (border.a, border.b)) == expected
   for border in borders {
     expect (border.km - km_between(sites[border.a], sites[border.b])).abs() < 1e-9
+  }
+}
+
+test "neighbors are never more than twice the reach apart" (sample: Sample, choice: u8) {
+  villages = scattered_villages(sample)
+  sites = plain_sites(villages)
+  chosen = chosen_reach(choice)
+  reach: F64 = chosen else plain_reach(sites)
+  for border in Land(villages, chosen).borders() {
+    expect km_between(sites[border.a], sites[border.b]) <= 2.0 * reach
   }
 }
 

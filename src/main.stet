@@ -8,7 +8,7 @@ import ./chain
 import ./distances { Distances }
 import ./drawing
 import ./index { Index, Question, Unreadable }
-import ./land { Land }
+import ./land { Land, Reach }
 import ./placing
 import ./reports { Unknown }
 import ./survey { Mistake, Survey }
@@ -21,8 +21,8 @@ type Command =
   | chain(index: cli.File)  // list the villages in the chain's order
   | questions(index: cli.File)  // list the questions, with their forms and runs
   | where(index: cli.File, question: Text, form: Text?)  // list where a form is used, or each form
-  | boundaries(index: cli.File, Ranking)  // list the neighbors that differ most
-  | draw(index: cli.File, Draw)  // print a map of the boundaries, as SVG
+  | boundaries(index: cli.File, Ranking, Neighbors)  // list the neighbors that differ most
+  | draw(index: cli.File, Draw, Neighbors)  // print a map of the boundaries, as SVG
   | place(index: cli.File, answers: cli.FileOrDash, Ranking)  // find a visitor's home
 
 data Build {
@@ -41,11 +41,16 @@ data Ranking {
   min_compared: Positive?,
 }
 
+data Neighbors {
+  reach: Reach?,  // how far a village's land extends, by default found from the villages' spacing
+}
+
 type Positive = Int where it >= 1
 
 Command is cli.Cli
 Draw is cli.Cli { question as "-q --question NAME" }
 Ranking is cli.Cli
+Neighbors is cli.Cli { reach as "--reach KM" }
 Build is cli.Cli { out as "-o --out INDEX" }
 
 // No other command changes a file.
@@ -148,13 +153,13 @@ fn rank_neighbors(
   boundaries.rank(all, min_compared(chosen, tallies, "pair of neighbors", "pairs of neighbors"))
 }
 
-fn list_boundaries(atlas: Index, ranking: Ranking) -> Text {
-  ranked = rank_neighbors(atlas, Land(atlas.villages), atlas.questions, ranking.min_compared)
+fn list_boundaries(atlas: Index, ranking: Ranking, reach: Reach?) -> Text {
+  ranked = rank_neighbors(atlas, Land(atlas.villages, reach), atlas.questions, ranking.min_compared)
   reports.sharpest(atlas, ranked.first_items(ranking.top))
 }
 
-fn draw(atlas: Index, options: Draw) -> Text {
-  land = Land(atlas.villages)
+fn draw(atlas: Index, options: Draw, reach: Reach?) -> Text {
+  land = Land(atlas.villages, reach)
   if options.question is some(name) {
     asked = reports.find_question(atlas, name)
     drawing.map(atlas, land, rank_neighbors(atlas, land, [asked], 1), asked)
@@ -202,8 +207,9 @@ fn run(command: Command) -> Text {
     :chain(file) => ask(file, atlas => reports.village_order(atlas))
     :questions(file) => ask(file, atlas => reports.questions(atlas))
     :where(file, question, form) => ask(file, atlas => reports.where_used(atlas, question, form))
-    :boundaries(file, ranking) => ask(file, atlas => list_boundaries(atlas, ranking))
-    :draw(file, options) => ask(file, atlas => draw(atlas, options))
+    :boundaries(file, ranking, neighbors) =>
+      ask(file, atlas => list_boundaries(atlas, ranking, neighbors.reach))
+    :draw(file, options, neighbors) => ask(file, atlas => draw(atlas, options, neighbors.reach))
     :place(file, visitor, ranking) => ask(file, atlas => place(atlas, visitor, ranking))
   }
 }

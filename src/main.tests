@@ -429,6 +429,54 @@ test "there's no warning for a survey of one village, or for villages that share
   })
 }
 
+test "--reach sets how far a village's land extends" with scenarios {
+  with_atlas(slipped_survey, () => {
+    expect run_command("boundaries atlas --reach 10") == warned(
+      ["1 village has no neighbor: Zug"],
+      [
+        "village  neighbor    km  unlike  differ  agree",
+        "Egg      Feld      11.4   66.6%       2      1",
+        "Au       Berg      11.1   33.3%       1      2",
+        "Berg     Egg       15.9   33.3%       1      2",
+        "Dorf     Egg       11.4   33.3%       1      2",
+        "Berg     Dorf      11.1    0.0%       0      3",
+      ],
+    )
+
+    // Twice 5.6 km spans the hops from north to south, but not those from west to east.
+    for (reach, overall, of_onion, messages) in [
+      ("0.001", 0, 0, "6 villages have no neighbor: Au, Berg, Dorf, Egg, Feld, Zug"),
+      ("5.6", 1, 0, "3 villages have no neighbor: Egg, Feld, Zug"),
+      ("10", 4, 2, "1 village has no neighbor: Zug"),
+      ("20000", 8, 6, ""),
+    ] {
+      for (options, lines) in [("", overall), ("-q onion", of_onion)] {
+        drawn = run_command("draw atlas --reach {reach} {options}")
+        expect line_widths(drawn).size == lines and drawn.stdout.count("<polygon") == 6
+        expect drawn.stderr == if messages.is_empty() { "" } else { warnings([messages]) }
+      }
+    }
+  })
+}
+
+test "--reach is a number from 0.001 to 20000, and only for the commands that find neighbors"
+    with scenarios {
+  with_index(() => {
+    for command in ["boundaries line", "draw line", "draw line -q onion"] {
+      for reach in [
+        "0", "0.00099", "20000.1", "-5", "nan", "inf", "1e999", "10km", "1,5", "''", "",
+      ] {
+        result = run_command("{command} --reach {reach}")
+        expect result.exit_code == 2 and result.stdout == "" and result.stderr.contains("--reach")
+      }
+    }
+
+    expect run_command("draw line --reach 0").stderr
+      == "dialectmap: --reach: must be a number from 0.001 to 20000 (see --help)\n"
+    expect run_command("place line - --reach 10").exit_code == 2
+  })
+}
+
 test "a ranking's options have to be at least 1" with scenarios {
   command = each("boundaries line", "place line -")
   option = each("--top", "--min-compared")
