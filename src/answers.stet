@@ -79,6 +79,16 @@ pub fn Tally.differs_more(self, other: Tally) -> Bool {
 
 // Half of the most questions that any of these rests on, rounded up, and at least 1.
 pub fn default_min_compared(tallies: [Tally]) -> Int {
+  claim result >= 1
+
+  // A result is kept if it has something to compare, and no other rests on over twice as much.
+  claim every tally in tallies {
+    (tally.agreed + tally.differed >= result)
+      == (tally.agreed + tally.differed > 0 and every other in tallies {
+        other.agreed + other.differed <= 2 * (tally.agreed + tally.differed)
+      })
+  }
+
   most = tallies.map(tally => tally.compared()).max() else 0
   max(most.ceil_div(2), 1)
 }

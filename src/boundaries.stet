@@ -148,6 +148,13 @@ pub fn rank(boundaries: [Boundary], min_compared: Int) -> List<Boundary> {
 
 // The rest of this file is only for the proofs.
 
+// If any pair has something to compare, the default doesn't leave the ranking empty.
+pub proof fn default_lists_a_pair(measured: List<Boundary>) {
+  require any each in measured { each.tally.agreed + each.tally.differed > 0 }
+
+  claim rank(measured, answers.default_min_compared(measured.map(each => each.tally))).size > 0
+}
+
 // Whether this is the tally of the villages at two positions.
 spec fn is_tally(atlas: Index, questions: [Question], a: Int, b: Int, tally: Tally) -> Bool {
   tally.agreed == questions.count(each => agree_on(atlas, each, a, b))

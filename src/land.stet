@@ -55,6 +55,8 @@ fn Point.toward(self, other: Point, share: F64) -> Point {
 pub fn Land.new(villages: [Village], chosen_reach: Reach? = none) -> Land {
   require villages.size > 0
 
+  claim if chosen_reach is some(km) { result.reach == km }
+
   var rows_at = Map<(Int, Int), List<Size>>()
   for row, village in villages {
     rows_at.get_or_insert((to_steps(village.latitude), to_steps(village.longitude)), []).push(row)
@@ -155,6 +157,8 @@ fn cut(outline: [Corner], site: Point, other: Point, other_plot: Size) -> List<C
 
 // Lists each pair of neighbors once, in the order of their rows.
 pub fn Land.borders(self) -> List<Border> {
+  claim every border in result { border.km == 0.0 or border.km <= 2.0 * @reach }
+
   var borders = List<Border>()
   for number, plot in @plots {
     for at, b in plot.rows {
@@ -166,6 +170,9 @@ pub fn Land.borders(self) -> List<Border> {
       wall = (corner.point, plot.outline[(at + 1) % plot.outline.size].point)
       if across < number or not is_real_wall(wall.0, wall.1, plot.site, @reach) { continue }
       km = plot.site.distance(@plots[across].site)
+
+      // A wall within reach implies this already, but only this holds whatever the rounding.
+      if not km <= 2.0 * @reach { continue }
       for a in plot.rows {
         for b in @plots[across].rows {
           borders.push(Border { a: min(a, b), b: max(a, b), km, wall })
@@ -180,8 +187,16 @@ pub fn Land.borders(self) -> List<Border> {
 
 // The rows of the villages that are on none of these borders, in the survey's order.
 pub fn Land.isolated_rows(self, borders: [Border]) -> List<Size> {
+  claim every row in 0..@plot_of.size {
+    result.has(row) == every border in borders { border.a != row and border.b != row }
+  }
+
   var has_neighbor = List.filled(@plot_of.size, false)
-  for border in borders {
+  for at, border in borders {
+    invariant every row in 0..@plot_of.size {
+      has_neighbor[row] == any earlier in borders[..at] { earlier.a == row or earlier.b == row }
+    }
+
     has_neighbor[border.a] = true
     has_neighbor[border.b] = true
   }

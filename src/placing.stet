@@ -168,6 +168,13 @@ fn count_run(run: Run, verdict: Verdict, edit changes: List<Tally>) {
 
 // The rest of this file is only for the proofs.
 
+// If any village has something to compare, the default doesn't leave the ranking empty.
+pub proof fn default_lists_a_village(matches: List<Match>) {
+  require any each in matches { each.tally.agreed + each.tally.differed > 0 }
+
+  claim rank(matches, answers.default_min_compared(matches.map(each => each.tally))).size > 0
+}
+
 spec fn is_tally_at(atlas: Index, replies: [Reply], position: Int, tally: Tally) -> Bool {
   tally.agreed == agreements(atlas, replies, position)
     and tally.differed == disagreements(atlas, replies, position)
