@@ -32,12 +32,13 @@ def make_column():
     return column
 
 
-def run(*arguments, stdin=""):
+def run(*arguments, stdin="", warnings=()):
     start = time.monotonic()
     done = subprocess.run(
         [os.environ["PROGRAM"], *arguments], input=stdin, capture_output=True, encoding="utf-8"
     )
-    assert (done.returncode, done.stderr) == (0, ""), done.stderr
+    expected = "".join(f"dialectmap: warning: {warning}\n" for warning in warnings)
+    assert (done.returncode, done.stderr) == (0, expected), done.stderr
     print(f"{arguments[0]}: {time.monotonic() - start:.3f} s")
     return done.stdout
 
@@ -60,13 +61,27 @@ def tally(first, second):
     return verdicts.count(True), verdicts.count(False)
 
 
+def write_survey():
+    survey = "village,latitude,longitude," + ",".join(f"q{q}" for q in range(QUESTIONS)) + "\n"
+    for name, (north, east) in zip(names, sites):
+        survey += f"{name},{north:.4f},{east:.4f},{','.join(cells[name])}\n"
+    with open("survey.csv", "w", encoding="utf-8") as file:
+        file.write(survey)
+    return survey
+
+
+def well_founded(lines, noun):
+    """Returns the lines of a whole ranking that the default keeps, and its warning."""
+    counts = [int(line[-1]) + int(line[-2]) for line in lines]
+    least = (max(counts) + 1) // 2
+    kept = [line for line, count in zip(lines, counts) if count >= least]
+    left_out = f"left out {len(lines) - len(kept):,} {noun}"
+    return kept, f"{left_out} with fewer than {least:,} questions to compare (see --min-compared)"
+
+
 columns = [make_column() for _ in range(QUESTIONS)]
 cells = dict(zip(names, zip(*columns)))
-survey = "village,latitude,longitude," + ",".join(f"q{q}" for q in range(QUESTIONS)) + "\n"
-for name, (north, east) in zip(names, sites):
-    survey += f"{name},{north:.4f},{east:.4f},{','.join(cells[name])}\n"
-with open("survey.csv", "w", encoding="utf-8") as file:
-    file.write(survey)
+survey = write_survey()
 
 stages = table(run("build", "survey.csv", "-o", "atlas"))[:3]
 before, linked, after = (int(line[-1].replace(",", "")) for line in stages)
@@ -97,3 +112,25 @@ assert shares == sorted(shares, reverse=True)
 for options in [[], ["--question", "q7"]]:
     drawn = ElementTree.fromstring(run("draw", "atlas", *options))
     assert len(drawn.findall(".//{*}polygon")) == VILLAGES and drawn.findall(".//{*}line")
+
+# Now one village in twenty has answered 2% of the questions, and one has its coordinates swapped.
+for name in names[::20]:
+    cells[name] = [cell if rng.random() < 0.02 else "" for cell in cells[name]]
+sites[3] = sites[3][::-1]
+write_survey()
+run("build", "survey.csv", "-o", "odd")
+every = ["--top", "100000"]
+
+homes = table(run("place", "odd", "-", *every, "--min-compared", "1", stdin=visitor))[1:]
+kept, left_out = well_founded(homes, "villages")
+assert table(run("place", "odd", "-", *every, stdin=visitor, warnings=[left_out]))[1:] == kept
+assert {line[0] for line in kept} == set(names) - set(names[::20])
+
+stray = "1 village has no neighbor: v3"
+boundaries = table(run("boundaries", "odd", *every, "--min-compared", "1", warnings=[stray]))[1:]
+assert len(boundaries) > 2 * VILLAGES and max(float(line[2]) for line in boundaries) < 25
+kept, left_out = well_founded(boundaries, "pairs of neighbors")
+assert table(run("boundaries", "odd", *every, warnings=[stray, left_out]))[1:] == kept
+drawn = ElementTree.fromstring(run("draw", "odd", warnings=[stray, left_out]))
+assert len(drawn.findall(".//{*}polygon")) == VILLAGES
+assert len(drawn.findall(".//{*}line")) == sum(line[4] != "0" for line in kept)
