@@ -249,8 +249,10 @@ proof fn breaks_of_three(distances: Distances, left: [Int], middle: [Int], right
       + breaks_at_joint(distances, middle, right)
       + breaks_along(distances, right)
 
-  // It's the same split, made twice.
+  // It's the same split, made twice: first before the middle,
   breaks_of_two(distances, left, middle)
+
+  // and then after it.
   breaks_of_two(distances, left + middle, right)
 }
 

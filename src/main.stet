@@ -138,6 +138,8 @@ fn min_compared(chosen: Positive?, tallies: [Tally], singular: Str, plural: Str)
   least
 }
 
+// Warns of villages with no neighbor, once the runs are known to be readable. `chosen` is the value
+// of --min-compared.
 fn rank_neighbors(
   atlas: Index,
   land: Land,
@@ -162,15 +164,11 @@ fn draw(atlas: Index, options: Draw, reach: Reach?) -> Text {
   land = Land(atlas.villages, reach)
   if options.question is some(name) {
     asked = reports.find_question(atlas, name)
-    drawing.map(atlas, land, rank_neighbors(atlas, land, [asked], 1), asked)
-  } else {
-    drawing.map(
-      atlas,
-      land,
-      rank_neighbors(atlas, land, atlas.questions, options.min_compared),
-      none,
-    )
+    return drawing.map(atlas, land, rank_neighbors(atlas, land, [asked], chosen: 1), asked)
   }
+
+  ranked = rank_neighbors(atlas, land, atlas.questions, options.min_compared)
+  drawing.map(atlas, land, ranked, none)
 }
 
 fn place(atlas: Index, visitor: cli.FileOrDash, ranking: Ranking) -> Text {
