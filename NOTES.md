@@ -1,7 +1,7 @@
 # Notes
 
 ## Open questions
-- **Should a far-off village count in the mean latitude?** Here it does, and that sets the length of a degree of longitude for the whole map. With Zug's coordinates swapped in the example survey, distances from east to west grow by 2%, and one close call changes: Baden and Luzern are neighbors in place of Aarau and Zürich. The effect is larger in a smaller survey. The alternative is the median latitude, which would slightly change the distances in every atlas.
+None.
 
 ## Rules that must always hold
 1. Every village's answers read back exactly as the survey gave them, including those with two forms or none.
@@ -12,11 +12,13 @@
 6. A damaged index is refused, and a failed build never harms my survey or the index that I had.
 7. If any result has something to compare, the default for `--min-compared` never leaves a ranking empty.
 8. Two villages are never neighbors if they're more than twice the reach apart.
+9. With types, every ranking, map and list of villages has what I'd get by replacing each form with its types by hand, in the survey and the visitor's answers. Only the chain and its runs stay the index's own.
+10. The unedited output of `forms` is always accepted by `--types`, and changes no result.
 
 ## Other rules
 - A gap is stored as a run like any other answer, and counts in the total of runs. So villages with the same gaps are drawn together in the chain.
 - One shared form is full agreement. Two answers disagree only if they have no form in common.
-- `-`, `?` and `NA` are forms like any other, so two villages that have the same one agree.
+- `-`, `?` and `NA` are forms like any other, so two villages that have the same one agree, unless a types file drops it.
 - Neighbors are on the map, and not in the chain.
 - Each form has a color on a question's map, but beyond about 20 forms some may look alike, and after 360 they repeat.
 - A cell is stored as it was written, so `a|b` and `b|a` are different answers for runs and for chaining. They have the same forms in every query.
@@ -27,7 +29,7 @@
 - The first chain starts at the survey's first village, and keeps going to the remaining one with the highest share of identical answers.
 - Each point of the map belongs to the nearest village within reach, and villages are neighbors if their land shares more than a single point. Villages with the same coordinates are one site: they're neighbors, share their other neighbors, and have no hop between them. With only one site, the default reach is 1 km.
 - The warning about villages with no neighbor goes by the map alone, whatever they answered. A survey of one village doesn't get it, and nor do far-off villages that are each other's neighbors.
-- The map is treated as flat, which suits a country, and doesn't wrap at 180° of longitude. A degree of longitude is as long as it is at the sites' mean latitude, and coordinates are rounded to about a centimeter. A wall that's only centimeters long can be missed if its other village is on another continent.
+- The map is treated as flat, which suits a country, and doesn't wrap at 180° of longitude. A degree of longitude is as long as it is at the sites' mean latitude, in which a far-off village counts like any other. Coordinates are rounded to about a centimeter. A wall that's only centimeters long can be missed if its other village is on another continent.
 - In a ranking, equal shares go by the number of agreements (or for boundaries, disagreements), and then by the survey's order. A village or a pair with nothing to compare isn't listed. Percentages are rounded down.
 - The overall map leaves out the same pairs as `boundaries` does, with the same warning. Villages with the same coordinates count as a pair there too, though they have no line.
 - A question's forms are listed with the most widely used first, and then in the order of their bytes. A control character in a name or a form is printed as U+FFFD in listings and maps, and as itself by `export` and `show`.
@@ -36,3 +38,7 @@
 - A map shows every village at one scale, so a far-off one makes the rest small.
 - A map's page grows to hold its title, its legend and the villages' names. Their widths are estimated, at 0.7 of the font's size for each letter.
 - A map prints the villages' names if there are at most 100, and otherwise has them as tooltips. Villages with the same coordinates share one patch, which has all their forms. A question's map has no line between two patches with a form in common, and on the overall map their line is that of the pair of villages that differs most.
+- A types file has the same separators as a visitor's, but its header has no further cells, and it can't be `-`. Only a question cell with nothing in it means every question, so one with just a space is an unknown question.
+- Two rows of a types file that cover one form for one question are refused at the later row, and the message names the earlier one too. One row may repeat a form.
+- With `--types`, listings, maps and messages are worded as they are for forms, so a type that no village has gets `no village says "…"`. A type is listed, ordered and colored as a form of that name would be.
+- `forms` prints a control character as itself, as `export` does. A question that nobody answered has no rows.
