@@ -20,6 +20,7 @@ type Command =
   | show(index: cli.File, village: Text)  // print one village's answers, as CSV
   | chain(index: cli.File)  // list the villages in the chain's order
   | questions(index: cli.File)  // list the questions, with their forms and runs
+  | forms(index: cli.File, question: Text?)  // print a types file to edit, as CSV
   | where(index: cli.File, question: Text, form: Text?)  // list where a form is used, or each form
   | boundaries(index: cli.File, Ranking, Neighbors)  // list the neighbors that differ most
   | draw(index: cli.File, Draw, Neighbors)  // print a map of the boundaries, as SVG
@@ -204,6 +205,7 @@ fn run(command: Command) -> Text {
     :show(file, village) => ask(file, atlas => reports.village_answers(atlas, village))
     :chain(file) => ask(file, atlas => reports.village_order(atlas))
     :questions(file) => ask(file, atlas => reports.questions(atlas))
+    :forms(file, question) => ask(file, atlas => reports.starter_types(atlas, question))
     :where(file, question, form) => ask(file, atlas => reports.where_used(atlas, question, form))
     :boundaries(file, ranking, neighbors) =>
       ask(file, atlas => list_boundaries(atlas, ranking, neighbors.reach))

@@ -602,6 +602,7 @@ test "runs that are damaged behind a correct checksum are refused when they're r
     "export bad",
     "show bad Au",
     "questions bad",
+    "forms bad",
     "where bad apple",
     "boundaries bad",
     "draw bad",
@@ -617,6 +618,60 @@ test "runs that are damaged behind a correct checksum are refused when they're r
     scenarios.write_file("bad", concat([file[..4], body, crc.crc32(0, body).le_bytes()]))
     expect run_command(command, input: "question,answer\napple,Ürbsi\n")
       == refused("bad is damaged, so build it again")
+  })
+}
+
+// One word has several spellings, and `?` marks a gap.
+const spelled_survey = """
+  village,latitude,longitude,butter,onion,crust
+  Au,47.0,8.0,Anke,Zibele,Mürggu
+  Berg,47.1,8.0,Angge|Anke,Ziibele,?
+  Dorf,47.2,8.0,Aahe,Bölle|?,?
+  Egg,47.3,8.0,Putter,Belle,Aahau
+  Feld,47.4,8.0,Schmalz,Zibölle,Aahau
+
+  """
+
+test "forms prints a types file, for every question or for one" with scenarios {
+  with_atlas(spelled_survey, () => {
+    expect run_command("build survey.csv --out atlas") == printed([
+      "Runs in the survey's order  13",
+      "After chaining              13",
+      "After 0 reversals           13",
+      "Packed 5 villages and 3 questions into 233 bytes.",
+    ])
+
+    expect run_command("forms atlas") == printed([
+      "question,form,type",
+      "butter,Anke,Anke",
+      "butter,Aahe,Aahe",
+      "butter,Angge,Angge",
+      "butter,Putter,Putter",
+      "butter,Schmalz,Schmalz",
+      "onion,?,?",
+      "onion,Belle,Belle",
+      "onion,Bölle,Bölle",
+      "onion,Zibele,Zibele",
+      "onion,Zibölle,Zibölle",
+      "onion,Ziibele,Ziibele",
+      "crust,?,?",
+      "crust,Aahau,Aahau",
+      "crust,Mürggu,Mürggu",
+    ])
+
+    expect run_command("forms atlas crust")
+      == printed(["question,form,type", "crust,?,?", "crust,Aahau,Aahau", "crust,Mürggu,Mürggu"])
+    expect run_command("forms atlas pear") == refused("there's no question \"pear\"")
+  })
+}
+
+test "forms quotes as export does, and has no row for a question that nobody answered"
+    with scenarios {
+  text = "village,latitude,longitude,\"q,r\",none\nA,47,8,\" =a\u{308} |x\"\"\ny\",|\n"
+  with_atlas(text, () => {
+    expect run_command("forms atlas")
+      == printed(["question,form,type", `"q,r",=ä,=ä`, "\"q,r\",\"x\"\"\ny\",\"x\"\"\ny\""])
+    expect run_command("forms atlas none") == printed(["question,form,type"])
   })
 }
 

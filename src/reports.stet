@@ -55,6 +55,25 @@ pub fn questions(atlas: Index) -> Text {
   unicode.format_table(lines, [:left, :right])
 }
 
+// A types file in which each form is its own type, for one question or for them all.
+pub fn starter_types(atlas: Index, only: Str?) -> Text {
+  var writer = csv.Writer.for_programs(',', line_ending: :lf)
+  writer.write_row(["question", "form", "type"])
+  if only is some(name) {
+    write_forms(edit writer, atlas, find_question(atlas, name))
+  } else {
+    for question in atlas.questions { write_forms(edit writer, atlas, question) }
+  }
+
+  writer.take_text()
+}
+
+fn write_forms(edit writer: csv.Writer, atlas: Index, question: Question) {
+  for used in usage.of_question(atlas, question) {
+    writer.write_row([question.name, used.form, used.form])
+  }
+}
+
 pub fn find_question(atlas: Index, name: Str) -> read Question {
   number = Names(atlas.questions.map(question => question.name)).find(name)
     else fail Unknown { message: "there's no question \"{name}\"" }
