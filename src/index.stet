@@ -11,11 +11,13 @@ import parallel
 import ./answers
 import ./runs { Run }
 import ./survey { Column, Survey, Village }
+import ./types { Types }
 
 const magic = "DMAP"
 const checksum_size = 4
 
-// `answers` has the question's distinct cells, which the packed runs refer to by number.
+// `answers` has the question's distinct cells, which the packed runs refer to by number. Once it's
+// regrouped, some of them may be alike.
 pub data Question { name: Text, answers: List<Text>, packed: List<u8> } where answers.size > 0
 
 pub type Index {
@@ -96,6 +98,17 @@ pub fn Index.runs_of(self, question: Question) -> List<Run> fails Unreadable {
   }
 
   runs.unpack(question.packed, u32(question.answers.size), @chain.size) else fail :damaged
+}
+
+// Replaces each form with its types, so that any query of the result goes by types. The chain and
+// the runs stay as they are.
+pub fn Index.regrouped(self, types: Types) -> Index {
+  questions = parallel.map(@questions, question => question.regrouped(types))
+  Index { villages: @villages, chain: @chain, questions }
+}
+
+pub fn Question.regrouped(self, types: Types) -> Question {
+  Question { ..self, answers: @answers.map(cell => types.regroup(@name, cell)) }
 }
 
 pub fn Index.run_count(self) -> Int { @questions.sum(question => runs.count(question.packed)) }

@@ -12,6 +12,7 @@ import ./land { Land, Reach }
 import ./placing
 import ./reports { Unknown }
 import ./survey { Mistake, Survey }
+import ./types { Types }
 
 // Packs a dialect survey as runs, and answers questions from them.
 type Command =
@@ -19,11 +20,12 @@ type Command =
   | export(index: cli.File)  // print the whole survey again, as CSV
   | show(index: cli.File, village: Text)  // print one village's answers, as CSV
   | chain(index: cli.File)  // list the villages in the chain's order
-  | questions(index: cli.File)  // list the questions, with their forms and runs
+  | questions(index: cli.File, Grouping)  // list the questions, with their forms and runs
   | forms(index: cli.File, question: Text?)  // print a types file to edit, as CSV
   | where(index: cli.File, question: Text, form: Text?)  // list where a form is used, or each form
-  | boundaries(index: cli.File, Ranking, Neighbors)  // list the neighbors that differ most
-  | draw(index: cli.File, Draw, Neighbors)  // print a map of the boundaries, as SVG
+  // list the neighbors that differ most
+  | boundaries(index: cli.File, Ranking, Neighbors, Grouping)
+  | draw(index: cli.File, Draw, Neighbors, Grouping)  // print a map of the boundaries, as SVG
   | place(index: cli.File, answers: cli.FileOrDash, Ranking)  // find a visitor's home
 
 data Build {
@@ -46,12 +48,17 @@ data Neighbors {
   reach: Reach?,  // how far a village's land extends, by default found from the villages' spacing
 }
 
+data Grouping {
+  types: cli.File?,  // a CSV file that groups forms into types, such as `forms` prints
+}
+
 type Positive = Int where it >= 1
 
 Command is cli.Cli
 Draw is cli.Cli { question as "-q --question NAME" }
 Ranking is cli.Cli
 Neighbors is cli.Cli { reach as "--reach KM" }
+Grouping is cli.Cli { types as "--types FILE" }
 Build is cli.Cli { out as "-o --out INDEX" }
 
 // No other command changes a file.
@@ -197,6 +204,24 @@ fn ask(
   }
 }
 
+fn read_types(atlas: Index, grouping: Grouping) -> Types? {
+  file = try grouping.types
+  questions = atlas.questions.map(question => question.name)
+  read_text(file.text(), io.read(file.path()), text => types.parse(questions, text))
+}
+
+// With --types, `query` gets an index that has types in place of forms.
+fn ask_by_type(
+  file: cli.File,
+  grouping: Grouping,
+  query: fn(Index) -> Text fails Unreadable | Unknown | Refusal | io.Error,
+) -> Text {
+  ask(file, atlas => {
+    chosen = read_types(atlas, grouping) else return query(atlas)
+    query(atlas.regrouped(chosen))
+  })
+}
+
 // Returns what to print.
 fn run(command: Command) -> Text {
   match command {
@@ -204,12 +229,13 @@ fn run(command: Command) -> Text {
     :export(file) => ask(file, atlas => atlas.to_survey().to_csv())
     :show(file, village) => ask(file, atlas => reports.village_answers(atlas, village))
     :chain(file) => ask(file, atlas => reports.village_order(atlas))
-    :questions(file) => ask(file, atlas => reports.questions(atlas))
+    :questions(file, grouping) => ask_by_type(file, grouping, atlas => reports.questions(atlas))
     :forms(file, question) => ask(file, atlas => reports.starter_types(atlas, question))
     :where(file, question, form) => ask(file, atlas => reports.where_used(atlas, question, form))
-    :boundaries(file, ranking, neighbors) =>
-      ask(file, atlas => list_boundaries(atlas, ranking, neighbors.reach))
-    :draw(file, options, neighbors) => ask(file, atlas => draw(atlas, options, neighbors.reach))
+    :boundaries(file, ranking, neighbors, grouping) =>
+      ask_by_type(file, grouping, atlas => list_boundaries(atlas, ranking, neighbors.reach))
+    :draw(file, options, neighbors, grouping) =>
+      ask_by_type(file, grouping, atlas => draw(atlas, options, neighbors.reach))
     :place(file, visitor, ranking) => ask(file, atlas => place(atlas, visitor, ranking))
   }
 }

@@ -675,6 +675,77 @@ test "forms quotes as export does, and has no row for a question that nobody ans
   })
 }
 
+const spelled_types = """
+  question,form,type
+  butter,Angge|Aahe|anke,Anke
+  onion,Ziibele,Zibele
+  onion,Belle,Bölle
+  onion,Zibölle,Zibele|Bölle
+  ,?|NA,
+
+  """
+
+// Runs a test's commands on a machine with the index of `spelled_survey`, and types.csv.
+fn with_types(scene: fn()) {
+  with_atlas(spelled_survey, () => {
+    scenarios.write_file("types.csv", spelled_types)
+    scene()
+  })
+}
+
+test "questions lists types, with the stored numbers of runs" with scenarios {
+  with_types(() => {
+    expect run_command("questions atlas --types types.csv") == printed([
+      "question  runs  forms",
+      "butter       5  Anke, Putter, Schmalz",
+      "onion        5  Bölle, Zibele",
+      "crust        3  Aahau, Mürggu",
+    ])
+  })
+}
+
+test "boundaries and the maps go by types" with scenarios {
+  with_types(() => {
+    expect run_command("boundaries atlas --types types.csv") == printed([
+      "village  neighbor    km  unlike  differ  agree",
+      "Berg     Dorf      11.1   50.0%       1      1",
+      "Dorf     Egg       11.1   50.0%       1      1",
+      "Egg      Feld      11.1   33.3%       1      2",
+      "Au       Berg      11.1    0.0%       0      2",
+    ])
+
+    expect line_widths(run_command("draw atlas --types types.csv")) == ["2.67", "6.00", "6.00"]
+    of_onion = run_command("draw atlas -q onion --types types.csv")
+    expect line_widths(of_onion) == ["6.00"]
+    expect of_onion.stdout.contains(">Bölle (3)<") and not of_onion.stdout.contains("Belle")
+  })
+}
+
+test "a bad types file is refused, with no result" with scenarios {
+  command = each("questions atlas", "boundaries atlas", "draw atlas", "draw atlas -q onion")
+  with_types(() => {
+    twice = "question,form,type\n,?,\nbutter,Angge,Anke\ncrust,Aahau|?,Aahau\n"
+    scenarios.write_file("twice.csv", twice)
+    scenarios.write_file("latin1.csv", [u8(0xfc)])
+    for (file, message) in [
+      ("twice.csv", "twice.csv, line 4: line 2 already covers \"?\""),
+      ("latin1.csv", "latin1.csv isn't UTF-8 text"),
+      ("none.csv", "\"none.csv\": no such file or folder"),
+    ] {
+      expect run_command("{command} --types {file}") == refused(message)
+    }
+  })
+}
+
+test "the other commands don't take --types" with scenarios {
+  command =
+    each("build survey.csv -o atlas", "export atlas", "show atlas Au", "chain atlas", "forms atlas")
+  with_types(() => {
+    result = run_command("{command} --types types.csv")
+    expect result.exit_code == 2 and result.stdout == "" and result.stderr.contains("--types")
+  })
+}
+
 test "a build that's refused changes no file" with scenarios {
   with_index(() => {
     scenarios.write_file("short.csv", "village,latitude,longitude,apple\nAu,47,8\n")

@@ -9,6 +9,7 @@ import ./index { Index, Question }
 import ./names { Names }
 import ./placing { Match }
 import ./survey { Survey }
+import ./types
 import ./usage { Usage }
 
 const max_isolated_names = 10
@@ -58,7 +59,7 @@ pub fn questions(atlas: Index) -> Text {
 // A types file in which each form is its own type, for one question or for them all.
 pub fn starter_types(atlas: Index, only: Str?) -> Text {
   var writer = csv.Writer.for_programs(',', line_ending: :lf)
-  writer.write_row(["question", "form", "type"])
+  writer.write_row(types.headings)
   if only is some(name) {
     write_forms(edit writer, atlas, find_question(atlas, name))
   } else {
