@@ -9,7 +9,7 @@ import ./distances { Distances }
 import ./drawing
 import ./index { Index, Question, Unreadable }
 import ./land { Land, Reach }
-import ./placing
+import ./placing { Reply }
 import ./reports { Unknown }
 import ./survey { Mistake, Survey }
 import ./types { Types }
@@ -26,7 +26,7 @@ type Command =
   // list the neighbors that differ most
   | boundaries(index: cli.File, Ranking, Neighbors, Grouping)
   | draw(index: cli.File, Draw, Neighbors, Grouping)  // print a map of the boundaries, as SVG
-  | place(index: cli.File, answers: cli.FileOrDash, Ranking)  // find a visitor's home
+  | place(index: cli.File, answers: cli.FileOrDash, Ranking, Grouping)  // find a visitor's home
 
 data Build {
   out: cli.File,  // the index to write
@@ -179,10 +179,15 @@ fn draw(atlas: Index, options: Draw, reach: Reach?) -> Text {
   drawing.map(atlas, land, ranked, none)
 }
 
-fn place(atlas: Index, visitor: cli.FileOrDash, ranking: Ranking) -> Text {
+fn place(atlas: Index, visitor: cli.FileOrDash, ranking: Ranking, grouping: Grouping) -> Text {
   name = visitor.file()?.text() else "standard input"
   contents = io.reader_or_stdin(visitor.path()).read_all()
   replies = read_text(name, contents, text => placing.parse_replies(atlas, text))
+  chosen = read_types(atlas, grouping) else return list_homes(atlas, replies, ranking)
+  list_homes(atlas.regrouped(chosen), replies.map(reply => reply.regrouped(atlas, chosen)), ranking)
+}
+
+fn list_homes(atlas: Index, replies: [Reply], ranking: Ranking) -> Text {
   for reply in replies {
     for form in placing.unheard_forms(atlas, reply) {
       warn(reports.unheard(form, atlas.questions[reply.question].name))
@@ -236,7 +241,8 @@ fn run(command: Command) -> Text {
       ask_by_type(file, grouping, atlas => list_boundaries(atlas, ranking, neighbors.reach))
     :draw(file, options, neighbors, grouping) =>
       ask_by_type(file, grouping, atlas => draw(atlas, options, neighbors.reach))
-    :place(file, visitor, ranking) => ask(file, atlas => place(atlas, visitor, ranking))
+    :place(file, visitor, ranking, grouping) =>
+      ask(file, atlas => place(atlas, visitor, ranking, grouping))
   }
 }
 

@@ -721,8 +721,40 @@ test "boundaries and the maps go by types" with scenarios {
   })
 }
 
+test "place compares the visitor's types with the villages'" with scenarios {
+  with_types(() => {
+    visitor = "question,answer\nbutter,anke\nonion,Ziibele\ncrust,NA\n"
+    expect run_command("place atlas - --types types.csv", input: visitor) == printed([
+      "village   alike  agree  differ",
+      "Au       100.0%      2       0",
+      "Berg     100.0%      2       0",
+      "Dorf      50.0%      1       1",
+      "Feld      50.0%      1       1",
+      "Egg        0.0%      0       2",
+    ])
+  })
+}
+
+test "place warns once of a type that no village has, even if it's a village's form"
+    with scenarios {
+  with_types(() => {
+    scenarios.write_file("odd.csv", "question,form,type\nbutter,x|y,Aahe\nbutter,Aahe,Anke\n")
+    visitor = "question,answer\nbutter,x|Aahe|y\n"
+    expect run_command("place atlas - --types odd.csv --top 1", input: visitor) == warned(
+      ["no village says \"Aahe\" for \"butter\""],
+      ["village   alike  agree  differ", "Au       100.0%      1       0"],
+    )
+  })
+}
+
 test "a bad types file is refused, with no result" with scenarios {
-  command = each("questions atlas", "boundaries atlas", "draw atlas", "draw atlas -q onion")
+  command = each(
+    "questions atlas",
+    "boundaries atlas",
+    "draw atlas",
+    "draw atlas -q onion",
+    "place atlas -",
+  )
   with_types(() => {
     twice = "question,form,type\n,?,\nbutter,Angge,Anke\ncrust,Aahau|?,Aahau\n"
     scenarios.write_file("twice.csv", twice)
@@ -732,7 +764,8 @@ test "a bad types file is refused, with no result" with scenarios {
       ("latin1.csv", "latin1.csv isn't UTF-8 text"),
       ("none.csv", "\"none.csv\": no such file or folder"),
     ] {
-      expect run_command("{command} --types {file}") == refused(message)
+      expect run_command("{command} --types {file}", input: "question,answer\nonion,x\n")
+        == refused(message)
     }
   })
 }

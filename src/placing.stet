@@ -5,6 +5,7 @@ import ./index { Index, Question }
 import ./names { Names }
 import ./runs { Run }
 import ./survey { Mistake }
+import ./types { Types }
 
 const headings: List<Text> = ["question", "answer"]
 
@@ -31,6 +32,11 @@ pub fn parse_replies(atlas: Index, text: Str) -> List<Reply> fails Mistake {
   }
 
   replies
+}
+
+// Replaces each form with its types, as `Index.regrouped` does for the villages.
+pub fn Reply.regrouped(self, atlas: Index, types: Types) -> Reply {
+  Reply { ..self, forms: types.of(atlas.questions[@question].name, @forms) }
 }
 
 // Returns the reply's forms that no village uses, which may be misspelled.
