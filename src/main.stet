@@ -16,13 +16,14 @@ import ./types { Types }
 
 // Packs a dialect survey as runs, and answers questions from them.
 type Command =
-  | build(survey: cli.File, Build)  // pack a survey, which is a CSV file, as an index
-  | export(index: cli.File)  // print the whole survey again, as CSV
-  | show(index: cli.File, village: Text)  // print one village's answers, as CSV
-  | chain(index: cli.File)  // list the villages in the chain's order
-  | questions(index: cli.File, Grouping)  // list the questions, with their forms and runs
+  | build(survey: cli.File, Build)           // pack a survey, which is a CSV file, as an index
+  | export(index: cli.File)                  // print the whole survey again, as CSV
+  | show(index: cli.File, village: Text)     // print one village's answers, as CSV
+  | chain(index: cli.File)                   // list the villages in the chain's order
+  | questions(index: cli.File, Grouping)     // list the questions, with their forms and runs
   | forms(index: cli.File, question: Text?)  // print a types file to edit, as CSV
-  | where(index: cli.File, question: Text, form: Text?)  // list where a form is used, or each form
+  // list where a form is used, or each form
+  | where(index: cli.File, question: Text, form: Text?, Grouping)
   // list the neighbors that differ most
   | boundaries(index: cli.File, Ranking, Neighbors, Grouping)
   | draw(index: cli.File, Draw, Neighbors, Grouping)  // print a map of the boundaries, as SVG
@@ -236,7 +237,8 @@ fn run(command: Command) -> Text {
     :chain(file) => ask(file, atlas => reports.village_order(atlas))
     :questions(file, grouping) => ask_by_type(file, grouping, atlas => reports.questions(atlas))
     :forms(file, question) => ask(file, atlas => reports.starter_types(atlas, question))
-    :where(file, question, form) => ask(file, atlas => reports.where_used(atlas, question, form))
+    :where(file, question, form, grouping) =>
+      ask(file, atlas => reports.where_used(atlas, question, form, read_types(atlas, grouping)))
     :boundaries(file, ranking, neighbors, grouping) =>
       ask_by_type(file, grouping, atlas => list_boundaries(atlas, ranking, neighbors.reach))
     :draw(file, options, neighbors, grouping) =>

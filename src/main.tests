@@ -747,6 +747,61 @@ test "place warns once of a type that no village has, even if it's a village's f
   })
 }
 
+test "where lists types, with the forms that each gathers" with scenarios {
+  with_types(() => {
+    expect run_command("where atlas onion --types types.csv") == printed([
+      "Bölle: 3 villages (Belle, Bölle, Zibölle)",
+      "  Dorf, Egg, Feld",
+      "Zibele: 3 villages (Zibele, Zibölle, Ziibele)",
+      "  Au, Berg",
+      "  Feld",
+    ])
+
+    // Berg has two of the type's forms, and no village says "anke".
+    expect run_command("where atlas butter 'Putter|Anke' --types types.csv") == printed([
+      "Putter: 1 village",
+      "  Egg",
+      "Anke: 3 villages (Anke, Aahe, Angge)",
+      "  Au, Berg, Dorf",
+    ])
+
+    for form in ["Angge", "anke", "?"] {
+      expect run_command("where atlas butter {form} --types types.csv")
+        == refused("no village says \"{form}\" for \"butter\"")
+    }
+  })
+}
+
+test "rows apply once, and not at all to the type that where is asked for" with scenarios {
+  with_types(() => {
+    scenarios.write_file("once.csv", "question,form,type\nbutter,Aahe,Angge\nbutter,Angge,Anke\n")
+    expect run_command("where atlas butter --types once.csv") == printed([
+      "Anke: 2 villages (Anke, Angge)",
+      "  Au, Berg",
+      "Angge: 1 village (Aahe)",
+      "  Dorf",
+      "Putter: 1 village",
+      "  Egg",
+      "Schmalz: 1 village",
+      "  Feld",
+    ])
+
+    expect run_command("where atlas butter Angge --types once.csv")
+      == printed(["Angge: 1 village (Aahe)", "  Dorf"])
+  })
+}
+
+test "where has nothing to list if every form is dropped, and no form can break a heading"
+    with scenarios {
+  with_atlas("village,latitude,longitude,q,r\nA,47,8,?,x\u{1b}y\n", () => {
+    scenarios.write_file("types.csv", "question,form,type\n,?,\nr,x\u{1b}y,T\n")
+    expect run_command("where atlas q --types types.csv")
+      == printed(["No village answered that question."])
+    expect run_command("where atlas r --types types.csv")
+      == printed(["T: 1 village (x\u{fffd}y)", "  A"])
+  })
+}
+
 test "a bad types file is refused, with no result" with scenarios {
   command = each(
     "questions atlas",
@@ -754,6 +809,7 @@ test "a bad types file is refused, with no result" with scenarios {
     "draw atlas",
     "draw atlas -q onion",
     "place atlas -",
+    "where atlas onion",
   )
   with_types(() => {
     twice = "question,form,type\n,?,\nbutter,Angge,Anke\ncrust,Aahau|?,Aahau\n"

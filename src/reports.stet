@@ -9,7 +9,7 @@ import ./index { Index, Question }
 import ./names { Names }
 import ./placing { Match }
 import ./survey { Survey }
-import ./types
+import ./types { Types }
 import ./usage { Usage }
 
 const max_isolated_names = 10
@@ -81,26 +81,37 @@ pub fn find_question(atlas: Index, name: Str) -> read Question {
   atlas.questions[number]
 }
 
-// The form may be several, as in a cell. Without one, it lists them all.
-pub fn where_used(atlas: Index, question: Str, form: Str?) -> Text {
-  usages = usage.of_question(atlas, find_question(atlas, question))
-  if usages.is_empty() and form is none { return "No village answered that question.\n" }
-  cell = form else return usages.map(used => usage_lines(atlas, used)).join("")
-  if not answers.is_answered(cell) { fail Unknown { message: unheard(cell, question) } }
-  by_form = Map.of(usages, used => (used.form, used))
-  var lines = ""
-  for wanted in answers.forms_in(cell) {
-    used = by_form.get(wanted) else fail Unknown { message: unheard(wanted, question) }
-    lines.add(usage_lines(atlas, used))
+// The form may be several, as in a cell. Without one, it lists them all. If types are chosen, it's
+// a type, and isn't itself regrouped.
+pub fn where_used(atlas: Index, question: Str, form: Str?, chosen: Types? = none) -> Text {
+  asked = find_question(atlas, question)
+  var usages = usage.of_question(atlas, asked)
+  var forms = List<Text>()
+  if chosen is some(grouping) {
+    forms = usages.map(used => used.form)
+    usages = usage.of_question(atlas, asked.regrouped(grouping))
   }
 
-  lines
+  if form is some(cell) { usages = named_in(cell, usages, question) }
+  if usages.is_empty() { return "No village answered that question.\n" }
+  gathered = chosen?.gather(asked.name, forms, usages.map(used => used.form)) else Map()
+  usages.map(used => usage_lines(atlas, used, gathered.get(used.form) else [])).join("")
 }
 
-// A heading, and then a line for each stretch of the chain.
-fn usage_lines(atlas: Index, used: Usage) -> Text {
-  var lines = "{printf.replace_control_chars(used.form)}: "
-  lines.add("{used.village_count().with_noun("village", "villages")}\n")
+// Picks out the usage of each of the cell's forms.
+fn named_in(cell: Str, usages: [Usage], question: Str) -> List<Usage> {
+  if not answers.is_answered(cell) { fail Unknown { message: unheard(cell, question) } }
+  by_form = Map.of(usages, used => (used.form, used))
+  answers.forms_in(cell).map(wanted => {
+    by_form.get(wanted) else fail Unknown { message: unheard(wanted, question) }
+  })
+}
+
+// A heading, and then a line for each stretch of the chain. For a type, `gathered` has its forms.
+fn usage_lines(atlas: Index, used: Usage, gathered: [Text]) -> Text {
+  var heading = "{used.form}: {used.village_count().with_noun("village", "villages")}"
+  if gathered.any(form => form != used.form) { heading.add(" ({gathered.join(", ")})") }
+  var lines = "{printf.replace_control_chars(heading)}\n"
   for stretch in used.stretches {
     names = atlas.chain[stretch.start..stretch.end].map(row => atlas.villages[row].name)
     lines.add("  {printf.replace_control_chars(names.join(", "))}\n")

@@ -97,3 +97,20 @@ pub fn Types.of(self, question: Str, forms: [Text]) -> List<Text> {
 pub fn Types.regroup(self, question: Str, cell: Str) -> Text {
   @of(question, answers.forms_in(cell)).join("|")
 }
+
+// Returns the forms that each wanted type gathers, out of these and in their order.
+pub fn Types.gather(self, question: Str, forms: [Text], wanted: [Text]) -> Map<Text, List<Text>> {
+  var found = Map.of(wanted, name => (name, List<Text>()))
+
+  // A row may have very many types, so they're sifted once, and not for each of its forms.
+  sifted = @rows.map(row => row.types.filter(name => found.has(name)))
+  for form in forms {
+    if @row_for(question, form) is some(number) {
+      for name in sifted[number] { found.get_or_insert(name, []).push(form) }
+    } else if edit found.get(form) is some(gathered) {
+      gathered.push(form)
+    }
+  }
+
+  found
+}
