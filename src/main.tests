@@ -1,5 +1,7 @@
 // These tests run the real main on a simulated machine.
 import crc
+import csv
+import random
 import server/scenarios { CommandResult, check_all_or_nothing, check_concurrent, run_command }
 import ./samples { Sample }
 
@@ -832,6 +834,152 @@ test "the other commands don't take --types" with scenarios {
   with_types(() => {
     result = run_command("{command} --types types.csv")
     expect result.exit_code == 2 and result.stdout == "" and result.stderr.contains("--types")
+  })
+}
+
+// A row of a types file. Each form and type is one letter.
+data Rule { question: Text, forms: List<Text>, types: Text }
+
+const letters: List<Text> = ["a", "b", "c", "d", "e"]
+const type_cells: List<Text> = ["", "a", "b", "c", "e", "T", "T|a", "d|U|T"]
+
+// Some forms have a row for every question, some have rows for single ones, and some have none.
+fn random_rules(seed: u32, questions: [Question]) -> List<Rule> {
+  var rng = random.new(seed), rules = List<Rule>()
+  shared = letters.filter(_ => rng.below(4) == 0)
+  for name in [""] + questions.map(question => question.name) {
+    var forms = copy shared
+    if name != "" {
+      forms = letters.filter(form => not shared.has(form) and rng.below(3) > 0)
+    }
+
+    rng.shuffle(edit forms)
+    for some_forms in forms.chunks(1 + rng.below(3)) {
+      types = type_cells[rng.below(type_cells.size)]
+      rules.push(Rule { question: name, forms: some_forms, types })
+    }
+  }
+
+  rng.shuffle(edit rules)
+  rules
+}
+
+// Replaces each form in a cell with its types, as the owner would in an editor.
+fn by_hand(rules: [Rule], question: Str, cell: Str) -> Text {
+  replaced = cell.split('|').map(piece => {
+    form = copy piece.trim()
+    rule = rules.first_where(each => {
+      (each.question == "" or each.question == question) and each.forms.has(form)
+    })
+
+    rule?.types else form
+  })
+
+  replaced.join("|")
+}
+
+// What `where` adds to a type's heading, given the question's forms in their order.
+fn brackets_by_hand(rules: [Rule], question: Str, forms: [Text], name: Str) -> Text {
+  gathered = forms.filter(form => by_hand(rules, question, form).contains(name))
+  if gathered == [name] { "" } else { " ({gathered.join(", ")})" }
+}
+
+// Returns each question's line from `questions`, as its name, its runs and its forms.
+fn question_lines(command: Str) -> List<List<Text>> {
+  ranking(command).map(words => words.map(word => word.replace(",", "")))
+}
+
+test "types give what replacing each form by hand does, on the same chain" (
+  sample: Sample,
+  seed: u32,
+) with scenarios {
+  with_atlas(sample.patchy_csv(), () => {
+    atlas = index.decode(scenarios.read_file_bytes("atlas") else panic("it was built"))
+    rules = random_rules(seed, atlas.questions)
+    rows = rules.map(rule => "{rule.question},{rule.forms.join("|")},{rule.types}\n")
+    scenarios.write_file("types.csv", "question,form,type\n{rows.join("")}")
+
+    given = survey.parse(sample.patchy_csv())
+    columns = given.columns.map(column => survey.Column {
+      ..column,
+      answers: column.answers.map(cell => by_hand(rules, column.question, cell)),
+    })
+
+    edited = survey.parse(Survey { ..given, columns }.to_csv())
+    scenarios.write_file("edited", Index(edited, atlas.chain).encode())
+
+    var rng = random.new(seed)
+    var visitor = "question,answer\n", edited_visitor = "question,answer\n"
+    for question in atlas.questions {
+      cell = letters.filter(_ => rng.below(3) == 0).join("|")
+      visitor.add("{question.name},{cell}\n")
+      edited_visitor.add("{question.name},{by_hand(rules, question.name, cell)}\n")
+    }
+
+    for (command, options) in [
+      ("boundaries", "--top 99"),
+      ("boundaries", "--min-compared 2"),
+      ("place", "- --top 99"),
+      ("place", "- --min-compared 2"),
+      ("draw", ""),
+      ("draw", "-q q1"),
+    ] {
+      expected = run_command("{command} edited {options}", input: edited_visitor)
+      expect expected.exit_code == 0
+      expect run_command("{command} atlas {options} --types types.csv", input: visitor) == expected
+    }
+
+    plain = question_lines("questions atlas")
+    retyped = question_lines("questions edited")
+    expect question_lines("questions atlas --types types.csv")
+      == List.filled_by(plain.size, at => plain[at][..2] + retyped[at][2..])
+
+    for wanted in ["", "a", "'T|b'"] {
+      expected = run_command("where edited q1 {wanted}")
+      lines = expected.stdout.lines().map(line => {
+        (name, some(_)) = line.cut(':') else return "{line}\n"
+        "{line}{brackets_by_hand(rules, "q1", plain[1][2..], name)}\n"
+      })
+
+      expect run_command("where atlas q1 {wanted} --types types.csv")
+        == CommandResult { ..expected, stdout: lines.join("") }
+    }
+  })
+}
+
+// What CSV, the splitting of a cell or the encoding of an accent might trip on.
+const odd_chars = "aä\u{308}\u{338}| \u{a0}\u{2000}\u{feff},;\t\"\r\n\u{0}='"
+
+fn odd_text(edit rng: random.Rng) -> Text {
+  chars = odd_chars.char_list()
+  List.filled_by(rng.below(6), _ => "{chars[rng.below(chars.size)]}").join("")
+}
+
+test "what forms prints is accepted by --types, and changes no result" (seed: u32, any_cell: Text)
+    with scenarios {
+  var rng = random.new(seed), writer = csv.Writer.for_programs(',')
+  odd_name = "{odd_text(edit rng)}x{odd_text(edit rng)}"
+  writer.write_row(["village", "latitude", "longitude", "q", odd_name, "r"])
+  for row in 0..4 {
+    cells = [odd_text(edit rng), odd_text(edit rng), "{any_cell}{odd_text(edit rng)}"]
+    writer.write_row(["v{row}", "47", "{row}", cells[0], cells[1], cells[2]])
+  }
+
+  with_atlas(writer.take_text(), () => {
+    scenarios.write_file("types.csv", run_command("forms atlas").stdout)
+    visitor = run_command("show atlas v0").stdout
+    for command in [
+      "questions atlas",
+      "where atlas q",
+      "boundaries atlas",
+      "place atlas -",
+      "draw atlas",
+      "draw atlas -q q",
+    ] {
+      expected = run_command(command, input: visitor)
+      expect expected.exit_code == 0
+      expect run_command("{command} --types types.csv", input: visitor) == expected
+    }
   })
 }
 
