@@ -113,6 +113,35 @@ for options in [[], ["--question", "q7"]]:
     drawn = ElementTree.fromstring(run("draw", "atlas", *options))
     assert len(drawn.findall(".//{*}polygon")) == VILLAGES and drawn.findall(".//{*}line")
 
+# What `forms` prints changes nothing. Then two forms are merged, one is a blend and one is dropped.
+with open("same.csv", "w", encoding="utf-8") as file:
+    file.write(run("forms", "atlas"))
+queries = [["boundaries", "--top", "100000"], ["place", "-", "--top", "100000"], ["draw"]]
+queries.append(["draw", "-q", "q7"])
+for command, *options in [*queries, ["questions"], ["where", "q7"]]:
+    expected = run(command, "atlas", *options, stdin=visitor)
+    assert run(command, "atlas", *options, "--types", "same.csv", stdin=visitor) == expected
+
+
+def by_hand(text):
+    return text.replace("Förm1", "Förm0").replace("Förm2", "Förm0|Förm3").replace("Förm4", "")
+
+
+with open("types.csv", "w", encoding="utf-8") as file:
+    file.write("question,form,type\n,Förm4,\n")
+    file.writelines(f"q{q},Förm1,Förm0\nq{q},Förm2,Förm0|Förm3\n" for q in range(QUESTIONS))
+with open("edited.csv", "w", encoding="utf-8") as file:
+    file.write(by_hand(survey))
+run("build", "edited.csv", "-o", "edited")
+for command, *options in queries:
+    expected = run(command, "edited", *options, stdin=by_hand(visitor))
+    assert run(command, "atlas", *options, "--types", "types.csv", stdin=visitor) == expected
+
+listed = run("where", "atlas", "q7", "Förm0", "--types", "types.csv").split("\n", 1)[1]
+assert listed.replace(",", "").split() == [
+    names[row] for row in chain if "Förm0" in by_hand(columns[7][row])
+]
+
 # Now one village in twenty has answered 2% of the questions, and one has its coordinates swapped.
 for name in names[::20]:
     cells[name] = [cell if rng.random() < 0.02 else "" for cell in cells[name]]

@@ -47,3 +47,25 @@ assert run("where", "forms", "q").count(": 1 village\n") == 3 * FORMS
 assert run("where", "forms", "q", "last") == "last: 2 villages\n  B, C\n"
 assert run("draw", "forms").count("<line") == 1
 assert run("draw", "forms", "-q", "q").count("<line") == 1
+
+with open("same.csv", "w", encoding="utf-8") as file:
+    file.write(run("forms", "forms"))
+assert run("where", "forms", "q", "--types", "same.csv") == run("where", "forms", "q")
+
+# One row makes each of A's forms a blend of all of B's.
+with open("blend.csv", "w", encoding="utf-8") as file:
+    file.write(f"question,form,type\n,{cell('a')},{cell('b')}\nq,last,\n")
+blend = ["--types", "blend.csv"]
+assert table(run("place", "forms", "-", *blend, stdin=run("show", "forms", "A"))) == [
+    ["A", "100.0%", "1", "0"],
+    ["B", "100.0%", "1", "0"],
+    ["C", "0.0%", "0", "1"],
+]
+assert table(run("boundaries", "forms", *blend)) == [
+    ["B", "C", "75.8", "100.0%", "1", "0"],
+    ["A", "B", "75.8", "0.0%", "0", "1"],
+]
+assert len(table(run("questions", "forms", *blend))[0]) == 2 + 2 * FORMS
+gathered = ", ".join(sorted(cell("a").split("|")) + ["b7"])
+assert run("where", "forms", "q", "b7", *blend) == f"b7: 2 villages ({gathered})\n  A, B\n"
+assert run("draw", "forms", "-q", "q", *blend).count("<line") == 1
