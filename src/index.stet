@@ -103,6 +103,10 @@ pub fn Index.runs_of(self, question: Question) -> List<Run> fails Unreadable {
 // Replaces each form with its types, so that any query of the result goes by types. The chain and
 // the runs stay as they are.
 pub fn Index.regrouped(self, types: Types) -> Index {
+  claim result.villages == @villages and result.chain == @chain
+  claim result.questions.size == @questions.size
+    and every at, question in @questions { @is_regrouped(question, types, result.questions[at]) }
+
   questions = parallel.map(@questions, question => question.regrouped(types))
   Index { villages: @villages, chain: @chain, questions }
 }
@@ -210,6 +214,20 @@ pub spec fn Index.cell_at(self, question: Question, position: Int) -> Str {
 
 pub spec fn Index.forms_at(self, question: Question, position: Int) -> [Text] {
   answers.forms_in(@cell_at(question, position))
+}
+
+// Whether `after` has the same runs, and each village's cell is its old one, regrouped.
+spec fn Index.is_regrouped(self, before: Question, types: Types, after: Question) -> Bool {
+  after.name == before.name
+    and after.packed == before.packed
+    and @can_read(after) == @can_read(before)
+    and if @can_read(before) {
+      every position in 0..@chain.size {
+        @cell_at(after, position) == types.regroup(before.name, @cell_at(before, position))
+      }
+    } else {
+      true
+    }
 }
 
 // The cell at a village's position is the one in its row of the survey.

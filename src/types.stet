@@ -7,7 +7,8 @@ import ./survey { Mistake }
 pub const headings: List<Text> = ["question", "form", "type"]
 
 // One of the file's rows, without its forms.
-data Row { line: Int, types: List<Text> }
+type Row { line: Int, types: List<Text> }
+  claim @types.all_distinct(name => name)
 
 // The maps give the number of a form's row, so that a row's types are kept once however many forms
 // it has. Questions are named as the index spells them.
@@ -17,6 +18,10 @@ pub type Types {
   for_all: Map<Text, Size> = Map(),
   first_rows: Map<Text, Size> = Map(),  // whatever their question
 }
+  claim every form: Text {
+    @first_rows.has(form)
+      == (@for_all.has(form) or any _, covered in @for_one { covered.has(form) })
+  }
 
 // `questions` has the names of the index's questions.
 pub fn parse(questions: [Text], text: Str) -> Types fails Mistake {
@@ -56,23 +61,46 @@ fn wrong_header(text: Str) -> Mistake {
 
 // Without a question, the row is for every question.
 fn Types.add(edit self, question: Str?, forms: [Text], take row: Row) fails Mistake {
+  proved require forms.all_distinct(form => form)
+
+  // It's refused just if an earlier row covers one of its forms for one of its questions.
+  claim fails == any form in forms { (old self).is_covered(question, form) }
+
+  // It covers just those forms for those questions, and no other row changes.
+  claim if succeeds {
+    @rows == old @rows + [old row] and @also_covers(old self, question, forms, (old @rows).size)
+  }
+
   for form in forms {
-    earlier = if question is some(name) { @row_for(name, form) } else { @first_rows.get(form) }
-    if earlier is some(number) {
-      fail Mistake {
-        line: row.line,
-        message: "line {@rows[number].line} already covers \"{form}\"",
-      }
-    }
+    earlier = @earlier_row(question, form) else continue
+    fail Mistake { line: row.line, message: "line {@rows[earlier].line} already covers \"{form}\"" }
   }
 
   number = @rows.size
   @rows.push(row)
-  edit covered = if question is some(name) { @for_one.get_or_insert(name, Map()) } else { @for_all }
-  for form in forms {
-    covered[form] = number
-    _ = @first_rows.get_or_insert(form, number)
+  for at, form in forms {
+    invariant @rows == old @rows + [old row]
+    invariant @also_covers(old self, question, forms[..at], number)
+
+    @cover(question, form, number)
   }
+}
+
+fn Types.earlier_row(self, question: Str?, form: Text) -> Size? {
+  claim (result is not none) == @is_covered(question, form)
+
+  if question is some(name) { @row_for(name, form) } else { @first_rows.get(form) }
+}
+
+fn Types.cover(edit self, question: Str?, form: Text, number: Size) {
+  claim @rows == old @rows
+  claim if not (old self).is_covered(question, form) {
+    @also_covers(old self, question, [form], number)
+  }
+
+  edit covered = if question is some(name) { @for_one.get_or_insert(name, Map()) } else { @for_all }
+  covered[form] = number
+  _ = @first_rows.get_or_insert(form, number)
 }
 
 fn Types.row_for(self, question: Str, form: Str) -> Size? {
@@ -81,8 +109,24 @@ fn Types.row_for(self, question: Str, form: Str) -> Size? {
 
 // Returns the types of an answer with these forms. There are none if its forms count as nothing.
 pub fn Types.of(self, question: Str, forms: [Text]) -> List<Text> {
+  claim result.all_distinct(name => name)
+  claim every name: Text {
+    result.has(name) == any form in forms { @counts_as(question, form, name) }
+  }
+
+  // No types file can turn a gap into an answer.
+  claim if forms.size == 0 { result.size == 0 }
+
   var found = Set<Text>(), used_rows = Set<Size>()
-  for form in forms {
+  for at, form in forms {
+    invariant every name: Text {
+      found.has(name) == any earlier in forms[..at] { @counts_as(question, earlier, name) }
+    }
+
+    invariant every number in used_rows {
+      number < @rows.size and every name in @rows[number].types { found.has(name) }
+    }
+
     if @row_for(question, form) is some(number) {
       if used_rows.add(number) { found.extend(@rows[number].types) }
     } else {
@@ -100,17 +144,79 @@ pub fn Types.regroup(self, question: Str, cell: Str) -> Text {
 
 // Returns the forms that each wanted type gathers, out of these and in their order.
 pub fn Types.gather(self, question: Str, forms: [Text], wanted: [Text]) -> Map<Text, List<Text>> {
+  claim every name in wanted {
+    result.get(name) == forms.filter(form => @counts_as(question, form, name))
+  }
+
   var found = Map.of(wanted, name => (name, List<Text>()))
 
   // A row may have very many types, so they're sifted once, and not for each of its forms.
   sifted = @rows.map(row => row.types.filter(name => found.has(name)))
-  for form in forms {
+  for at, form in forms {
+    invariant every name in wanted {
+      found.get(name) == forms[..at].filter(each => @counts_as(question, each, name))
+    }
+
     if @row_for(question, form) is some(number) {
-      for name in sifted[number] { found.get_or_insert(name, []).push(form) }
-    } else if edit found.get(form) is some(gathered) {
-      gathered.push(form)
+      add_form(edit found, sifted[number], form)
+    } else {
+      add_form(edit found, [form], form)
     }
   }
 
   found
 }
+
+// Adds the form to the list of each of these types that has one.
+fn add_form(edit found: Map<Text, List<Text>>, types: [Text], form: Text) {
+  proved require types.all_distinct(name => name)
+
+  claim every name, before in old found {
+    found.get(name) is some(after)
+      and after == if types.has(name) { before + [form] } else { before }
+  }
+
+  for at, name in types {
+    invariant every other, before in old found {
+      found.get(other) is some(after)
+        and after == if types[..at].has(other) { before + [form] } else { before }
+    }
+
+    if edit found.get(name) is some(gathered) { gathered.push(form) }
+  }
+}
+
+// The rest of this file is only for the proofs.
+
+// A form counts as its row's types, or as itself if it has no row. No row is applied to those.
+pub spec fn Types.counts_as(self, question: Str, form: Text, name: Text) -> Bool {
+  number = @row_for(question, form) else return form == name
+  @rows.get(number) is some(row) and row.types.has(name)
+}
+
+// Whether a row has this form for the question, or without one, for any question.
+spec fn Types.is_covered(self, question: Str?, form: Text) -> Bool {
+  any name: Text { is_for(question, name) and @row_for(name, form) is not none }
+}
+
+// Whether these forms now have the row with this number, and every other has the row that it had.
+spec fn Types.also_covers(
+  self,
+  before: Types,
+  question: Str?,
+  forms: [Text],
+  number: Size,
+) -> Bool {
+  every name: Text {
+    every form: Text {
+      if is_for(question, name) and forms.has(form) {
+        @row_for(name, form) == number
+      } else {
+        @row_for(name, form) == before.row_for(name, form)
+      }
+    }
+  }
+}
+
+// Whether a row with this question applies to the one that's named.
+spec fn is_for(question: Str?, name: Text) -> Bool { question is none or question == name }
