@@ -79,7 +79,6 @@ fn Types.add(edit self, question: Str?, forms: [Text], take row: Row) fails Mist
   number = @rows.size
   @rows.push(row)
   for at, form in forms {
-    invariant @rows == old @rows + [old row]
     invariant @also_covers(old self, question, forms[..at], number)
 
     @cover(question, form, number)
