@@ -804,6 +804,19 @@ test "where has nothing to list if every form is dropped, and no form can break 
   })
 }
 
+const example_survey: [u8] = embed "../examples/survey.csv"
+const example_types: [u8] = embed "../examples/types.csv"
+
+test "the example types file groups the example survey by word" with scenarios {
+  with_atlas(example_survey.utf8_lossy(), () => {
+    scenarios.write_file("types.csv", example_types)
+    for (options, unlike) in [("", "40.0%"), ("--types types.csv", "0.0%")] {
+      pairs = ranking("boundaries atlas --top 99 {options}")
+      expect pairs.any(words => words[..4] == ["Basel", "Liestal", "13.8", unlike])
+    }
+  })
+}
+
 test "a bad types file is refused, with no result" with scenarios {
   command = each(
     "questions atlas",
