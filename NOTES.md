@@ -1,7 +1,7 @@
 # Notes
 
 ## Open questions
-None.
+- With `--village`, should the default for `--min-compared` come from that village's pairs, or from all pairs? The ticket doesn't say. It comes from the village's own, since the whole atlas's default would leave a barely surveyed village's list empty, against rule 7. So the list may have a pair that plain `boundaries` leaves out.
 
 ## Rules that must always hold
 1. Every village's answers read back exactly as the survey gave them, including those with two forms or none.
@@ -14,6 +14,7 @@ None.
 8. Two villages are never neighbors if they're more than twice the reach apart.
 9. With types, every ranking, map and list of villages has what I'd get by replacing each form with its types by hand, in the survey and the visitor's answers. Only the chain and its runs stay the index's own.
 10. The unedited output of `forms` is always accepted by `--types`, and changes no result.
+11. Choosing a village never changes who its neighbors are, or a pair's distance, share and counts.
 
 ## Other rules
 - A gap is stored as a run like any other answer, and counts in the total of runs. So villages with the same gaps are drawn together in the chain.
@@ -31,7 +32,9 @@ None.
 - The warning about villages with no neighbor goes by the map alone, whatever they answered. A survey of one village doesn't get it, and nor do far-off villages that are each other's neighbors.
 - The map is treated as flat, which suits a country, and doesn't wrap at 180° of longitude. A degree of longitude is as long as it is at the sites' mean latitude, in which a far-off village counts like any other. Coordinates are rounded to about a centimeter. A wall that's only centimeters long can be missed if its other village is on another continent.
 - In a ranking, equal shares go by the number of agreements (or for boundaries, disagreements), and then by the survey's order. A village or a pair with nothing to compare isn't listed. Percentages are rounded down.
-- The overall map leaves out the same pairs as `boundaries` does, with the same warning. Villages with the same coordinates count as a pair there too, though they have no line.
+- `boundaries --village` lists just that village's pairs, with it in the first column, and full ties go by the neighbor's place in the survey. Its only warning counts the village's own pairs that the default left out.
+- `--village` prints `Fern has no neighbor.` by the map alone, even for a survey of one village, and with the name as the survey spells it. A village that has neighbors, but too little to compare with any, gets `No neighbors answered enough of the same questions.`
+- The overall map leaves out the same pairs as `boundaries` does without `--village`, with the same warning. Villages with the same coordinates count as a pair there too, though they have no line.
 - A question's forms are listed with the most widely used first, and then in the order of their bytes. A control character in a name or a form is printed as U+FFFD in listings and maps, and as itself by `export` and `show`.
 - `where` reads its form like a cell, so `a|b` lists both. It's refused if no village uses one of them. A form that begins with `-` needs `--` before it.
 - A visitor's unknown or repeated question is refused. A form that no village uses gets a warning, and is compared like any other.
