@@ -58,6 +58,12 @@ pub fn measure(atlas: Index, borders: [Border], questions: [Question]) -> List<B
   List.filled_by(borders.size, at => Boundary { border: borders[at], tally: totals[at] })
 }
 
+// Measures just the borders that this row's village is on. It reads the runs even if there are
+// none, so that a damaged index is still refused.
+pub fn of_village(atlas: Index, borders: [Border], row: Size) -> List<Boundary> {
+  measure(atlas, borders.filter(border => border.a == row or border.b == row), atlas.questions)
+}
+
 fn add_tallies(edit totals: [Tally], more: [Tally]) {
   proved require totals.size == more.size
   claim is_sum(old totals, more, totals)

@@ -25,7 +25,7 @@ type Command =
   // list where a form is used, or each form
   | where(index: cli.File, question: Text, form: Text?, Grouping)
   // list the neighbors that differ most
-  | boundaries(index: cli.File, Ranking, Neighbors, Grouping)
+  | boundaries(index: cli.File, Focus, Ranking, Neighbors, Grouping)
   | draw(index: cli.File, Draw, Neighbors, Grouping)  // print a map of the boundaries, as SVG
   | place(index: cli.File, answers: cli.FileOrDash, Ranking, Grouping)  // find a visitor's home
 
@@ -38,6 +38,10 @@ data Draw {
   // leave out pairs that rest on fewer than N questions, by default half of the most that any does
   min_compared: Positive?,
 } where question is none or min_compared is none, "--min-compared can't be given with --question"
+
+data Focus {
+  village: Text?,  // list just this village's neighbors
+}
 
 data Ranking {
   top: Positive = 10,  // how many to list
@@ -57,6 +61,7 @@ type Positive = Int where it >= 1
 
 Command is cli.Cli
 Draw is cli.Cli { question as "-q --question NAME" }
+Focus is cli.Cli { village as "--village NAME" }
 Ranking is cli.Cli
 Neighbors is cli.Cli { reach as "--reach KM" }
 Grouping is cli.Cli { types as "--types FILE" }
@@ -159,14 +164,26 @@ fn rank_neighbors(
   all = boundaries.measure(atlas, borders, questions)
   isolated = land.isolated_rows(borders)
   if atlas.villages.size > 1 and not isolated.is_empty() { warn(reports.isolated(atlas, isolated)) }
-
-  tallies = all.map(each => each.tally)
-  boundaries.rank(all, min_compared(chosen, tallies, "pair of neighbors", "pairs of neighbors"))
+  rank_pairs(all, chosen)
 }
 
-fn list_boundaries(atlas: Index, ranking: Ranking, reach: Reach?) -> Text {
+// The default for --min-compared, and its warning, go by just these pairs.
+fn rank_pairs(pairs: [Boundary], chosen: Positive?) -> List<Boundary> {
+  tallies = pairs.map(each => each.tally)
+  boundaries.rank(pairs, min_compared(chosen, tallies, "pair of neighbors", "pairs of neighbors"))
+}
+
+fn list_boundaries(atlas: Index, focus: Focus, ranking: Ranking, reach: Reach?) -> Text {
+  if focus.village is some(name) { return list_neighbors(atlas, name, ranking, reach) }
   ranked = rank_neighbors(atlas, Land(atlas.villages, reach), atlas.questions, ranking.min_compared)
   reports.sharpest(atlas, ranked.first_items(ranking.top))
+}
+
+fn list_neighbors(atlas: Index, village: Str, ranking: Ranking, reach: Reach?) -> Text {
+  row = reports.find_village(atlas, village)
+  pairs = boundaries.of_village(atlas, Land(atlas.villages, reach).borders(), row)
+  if pairs.is_empty() { return reports.no_neighbor(atlas, row) }
+  reports.sharpest(atlas, rank_pairs(pairs, ranking.min_compared).first_items(ranking.top), row)
 }
 
 fn draw(atlas: Index, options: Draw, reach: Reach?) -> Text {
@@ -239,8 +256,8 @@ fn run(command: Command) -> Text {
     :forms(file, question) => ask(file, atlas => reports.starter_types(atlas, question))
     :where(file, question, form, grouping) =>
       ask(file, atlas => reports.where_used(atlas, question, form, read_types(atlas, grouping)))
-    :boundaries(file, ranking, neighbors, grouping) =>
-      ask_by_type(file, grouping, atlas => list_boundaries(atlas, ranking, neighbors.reach))
+    :boundaries(file, focus, ranking, neighbors, grouping) =>
+      ask_by_type(file, grouping, atlas => list_boundaries(atlas, focus, ranking, neighbors.reach))
     :draw(file, options, neighbors, grouping) =>
       ask_by_type(file, grouping, atlas => draw(atlas, options, neighbors.reach))
     :place(file, visitor, ranking, grouping) =>

@@ -525,6 +525,8 @@ test "a village or a question has to be named exactly" with scenarios {
   with_index(() => {
     for name in ["Cha", "cham", "Cham ", ""] {
       expect run_command("show line '{name}'") == refused("there's no village \"{name}\"")
+      expect run_command("boundaries line --village '{name}'")
+        == refused("there's no village \"{name}\"")
     }
 
     for name in ["app", "Apple", "apple ", ""] {
@@ -558,6 +560,9 @@ test "wherever a name is given, the encoding of its accents doesn't matter" with
     for typed in spellings {
       expect run_command("show names {typed}")
         == printed(["question,answer", "Buel,c", "{written},d"])
+      expect ranking("boundaries names --village {typed}").map(words => words[0]) == [written]
+      expect run_command("boundaries names --village {typed} --reach 1")
+        == printed(["{written} has no neighbor."])
       expect run_command("where names {typed} d") == printed(["d: 1 village", "  {written}"])
       expect run_command("draw names -q {typed}").stdout.contains(">d (1)<")
       expect ranking("place names - --top 1", "question,answer\n{typed},d\n")
@@ -574,6 +579,8 @@ test "control characters in a survey can't break a listing" with scenarios {
     expect run_command("build odd.csv -o odd").exit_code == 0
     expect run_command("where odd q") == printed(["x\u{fffd}y: 1 village", "  A\u{fffd}B"])
     expect run_command("chain odd") == printed(["1  A\u{fffd}B"])
+    expect run_command("boundaries odd --village 'A\nB'")
+      == printed(["A\u{fffd}B has no neighbor."])
     expect run_command("export odd") == CommandResult { stdout: odd }
   })
 }
@@ -607,6 +614,7 @@ test "runs that are damaged behind a correct checksum are refused when they're r
     "forms bad",
     "where bad apple",
     "boundaries bad",
+    "boundaries bad --village Au",
     "draw bad",
     "draw bad -q apple",
     "place bad -",
@@ -821,6 +829,7 @@ test "a bad types file is refused, with no result" with scenarios {
   command = each(
     "questions atlas",
     "boundaries atlas",
+    "boundaries atlas --village Au",
     "draw atlas",
     "draw atlas -q onion",
     "place atlas -",
@@ -992,6 +1001,102 @@ test "what forms prints is accepted by --types, and changes no result" (seed: u3
       expected = run_command(command, input: visitor)
       expect expected.exit_code == 0
       expect run_command("{command} --types types.csv", input: visitor) == expected
+    }
+  })
+}
+
+// Dorf has a village on each side, and Fern is far off.
+const cross_survey = """
+  village,latitude,longitude,butter,onion,crust,child
+  Au,47.10,8.00,Anke,Zibele,Mutsch,Chind
+  Berg,47.00,8.16,Schmalz,Bölle,Gupf,Goof
+  Dorf,47.00,8.00,Anke,Zibele|Bölle,Gupf,Chind
+  Egg,46.91,8.00,Angge,Ziibele,,Chind
+  Feld,47.00,7.88,Anke,Zibele,Aahau,Chind
+  Fern,47.00,12.00,Putter,Zwiebel,Scherzl,Kind
+
+  """
+
+test "--village lists one village's neighbors, with no warning about the others" with scenarios {
+  with_atlas(cross_survey, () => {
+    expect run_command("build survey.csv --out atlas") == printed([
+      "Runs in the survey's order  21",
+      "After chaining              18",
+      "After 0 reversals           18",
+      "Packed 6 villages and 4 questions into 296 bytes.",
+    ])
+
+    expect run_command("boundaries atlas --village Dorf") == printed([
+      "village  neighbor    km  unlike  differ  agree",
+      "Dorf     Egg       10.0   66.6%       2      1",
+      "Dorf     Berg      12.1   50.0%       2      2",
+      "Dorf     Au        11.1   25.0%       1      3",
+      "Dorf     Feld       9.1   25.0%       1      3",
+    ])
+
+    expect run_command("boundaries atlas --village Fern") == printed(["Fern has no neighbor."])
+    expect run_command("boundaries atlas --village Wil") == refused("there's no village \"Wil\"")
+  })
+}
+
+test "--village goes with the other options of boundaries" with scenarios {
+  with_atlas(cross_survey, () => {
+    expect run_command("boundaries atlas --village Feld --top 2") == printed([
+      "village  neighbor    km  unlike  differ  agree",
+      "Feld     Egg       13.5   66.6%       2      1",
+      "Feld     Au        14.4   25.0%       1      3",
+    ])
+
+    grouping = "question,form,type\nbutter,Angge,Anke\nonion,Ziibele,Zibele\n"
+    scenarios.write_file("types.csv", grouping)
+    expect run_command("boundaries atlas --village Egg --types types.csv") == printed([
+      "village  neighbor    km  unlike  differ  agree",
+      "Egg      Berg      15.7  100.0%       3      0",
+      "Egg      Dorf      10.0    0.0%       0      3",
+      "Egg      Feld      13.5    0.0%       0      3",
+    ])
+
+    expect run_command("boundaries atlas --village Dorf --reach 5.3") == printed([
+      "village  neighbor    km  unlike  differ  agree",
+      "Dorf     Egg       10.0   66.6%       2      1",
+      "Dorf     Feld       9.1   25.0%       1      3",
+    ])
+
+    expect run_command("boundaries atlas --village Dorf --min-compared 4") == printed([
+      "village  neighbor    km  unlike  differ  agree",
+      "Dorf     Berg      12.1   50.0%       2      2",
+      "Dorf     Au        11.1   25.0%       1      3",
+      "Dorf     Feld       9.1   25.0%       1      3",
+    ])
+  })
+}
+
+test "with --village, the default and its warning go by that village's pairs" with scenarios {
+  with_atlas(patchy_survey, () => {
+    expect ranking("boundaries atlas --village Au") == [["Au", "Berg", "11.1", "60.0%", "3", "2"]]
+
+    // The whole atlas's default is 3, which would leave Egg's list empty.
+    expect ranking("boundaries atlas --village Egg") == [["Egg", "Dorf", "11.1", "0.0%", "0", "2"]]
+    expect run_command("boundaries atlas --village Egg --min-compared 3")
+      == printed(["No neighbors answered enough of the same questions."])
+  })
+}
+
+test "the other commands don't take --village" with scenarios {
+  with_index(() => {
+    for command in [
+      "build line.csv -o line",
+      "export line",
+      "show line Au",
+      "chain line",
+      "questions line",
+      "forms line",
+      "where line apple",
+      "draw line",
+      "place line -",
+    ] {
+      result = run_command("{command} --village Au")
+      expect result.exit_code == 2 and result.stdout == "" and result.stderr.contains("--village")
     }
   })
 }

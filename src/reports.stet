@@ -37,9 +37,14 @@ pub fn village_order(atlas: Index) -> Text {
   unicode.format_table(lines, [:right])
 }
 
+// Returns the village's row in the survey.
+pub fn find_village(atlas: Index, name: Str) -> Size {
+  Names(atlas.villages.map(village => village.name)).find(name)
+    else fail Unknown { message: "there's no village \"{name}\"" }
+}
+
 pub fn village_answers(atlas: Index, village: Str) -> Text {
-  row = Names(atlas.villages.map(each => each.name)).find(village)
-    else fail Unknown { message: "there's no village \"{village}\"" }
+  row = find_village(atlas, village)
   var writer = csv.Writer.for_programs(',', line_ending: :lf)
   writer.write_row(["question", "answer"])
   for at, answer in atlas.answers_of(row) { writer.write_row([atlas.questions[at].name, answer]) }
@@ -134,7 +139,12 @@ pub fn isolated(atlas: Index, rows: [Size]) -> Text {
   "{rows.size.with_noun("village has", "villages have")} no neighbor: {names}{more}"
 }
 
-pub fn sharpest(atlas: Index, ranked: [Boundary]) -> Text {
+pub fn no_neighbor(atlas: Index, row: Size) -> Text {
+  "{printf.replace_control_chars(atlas.villages[row].name)} has no neighbor.\n"
+}
+
+// Each pair is in the survey's order, unless `first_row` is one of them, which then comes first.
+pub fn sharpest(atlas: Index, ranked: [Boundary], first_row: Size? = none) -> Text {
   if ranked.is_empty() {
     return "No neighbors answered enough of the same questions.\n"
   }
@@ -142,9 +152,11 @@ pub fn sharpest(atlas: Index, ranked: [Boundary]) -> Text {
   var lines: List<List<Text>> = [["village", "neighbor", "km", "unlike", "differ", "agree"]]
   for each in ranked {
     tally = each.tally
+    (a, b) = (each.border.a, each.border.b)
+    (village, neighbor) = if first_row == b { (b, a) } else { (a, b) }
     lines.push([
-      atlas.villages[each.border.a].name,
-      atlas.villages[each.border.b].name,
+      atlas.villages[village].name,
+      atlas.villages[neighbor].name,
       each.border.km.to_fixed(1),
       percent(tally.differed, tally.compared()),
       "{tally.differed}",
