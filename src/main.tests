@@ -941,6 +941,7 @@ test "types give what replacing each form by hand does, on the same chain" (
     for (command, options) in [
       ("boundaries", "--top 99"),
       ("boundaries", "--min-compared 2"),
+      ("boundaries", "--village v0"),
       ("place", "- --top 99"),
       ("place", "- --min-compared 2"),
       ("draw", ""),
@@ -1079,6 +1080,67 @@ test "with --village, the default and its warning go by that village's pairs" wi
     expect ranking("boundaries atlas --village Egg") == [["Egg", "Dorf", "11.1", "0.0%", "0", "2"]]
     expect run_command("boundaries atlas --village Egg --min-compared 3")
       == printed(["No neighbors answered enough of the same questions."])
+  })
+}
+
+test "--top counts the village's own rows, and is ten by default" with scenarios {
+  // They share a site, so each has twelve neighbors. Only v0 and v1 differ from v6.
+  rows = List.filled_by(13, row => "v{row},47,8,{if row < 2 { "x" } else { "y" }}\n")
+  with_atlas("village,latitude,longitude,q\n{rows.join("")}", () => {
+    pairs = [0, 1, 2, 3, 4, 5, 7, 8, 9, 10, 11, 12].map(row => "v6 v{row}")
+    for (options, top) in [("", 10), ("--top 3", 3), ("--top 11", 11), ("--top 99", 12)] {
+      expect ranking("boundaries atlas --village v6 {options}").map(words => words[..2].join(" "))
+        == pairs[..top]
+    }
+  })
+}
+
+fn number_in(word: Str) -> Int {
+  word.trim_prefix("v").to_int() else panic("{word} has no number")
+}
+
+// Searches both columns of a whole ranking for a village, and orders its pairs as the ticket says.
+fn pairs_by_hand(all: [List<Text>], name: Text) -> List<List<Text>> {
+  own = all.filter(words => words[..2].has(name)).map(words => {
+    [name] + words[..2].filter(each => each != name) + words[2..]
+  })
+
+  own.sorted_by(words => {
+    differ = number_in(words[4])
+    (-F64(differ) / F64(rests_on(words)), -differ, number_in(words[1]))
+  })
+}
+
+test "choosing a village gives its pairs from the whole list, unchanged" (
+  sample: Sample,
+  is_patchy: Bool,
+  is_reach_short: Bool,
+) with scenarios {
+  text = if is_patchy { sample.patchy_csv() } else { sample.survey().to_csv() }
+  reach: Reach? = if is_reach_short { 7.0 } else { none }
+  command = "boundaries atlas --top 99 {if is_reach_short { "--reach 7" } else { "" }}"
+  borders = Land(survey.parse(text).villages, reach).borders()
+  with_atlas(text, () => {
+    all = listed(run_command("{command} --min-compared 1"))
+    for row in 0..sample.villages {
+      result = run_command("{command} --village v{row}")
+      if borders.all(border => border.a != row and border.b != row) {
+        expect result == printed(["v{row} has no neighbor."])
+        continue
+      }
+
+      own = pairs_by_hand(all, "v{row}")
+      expect ranking("{command} --village v{row} --min-compared 1") == own
+      if own.is_empty() {
+        expect result == printed(["No neighbors answered enough of the same questions."])
+        continue
+      }
+
+      kept = well_founded(own)
+      left_out = [own.size - kept.size].filter(count => count > 0)
+      expect not kept.is_empty() and listed(result) == kept
+      expect told_left_out(result) == left_out and result.stderr.lines().size == left_out.size
+    }
   })
 }
 

@@ -61,6 +61,11 @@ def tally(first, second):
     return verdicts.count(True), verdicts.count(False)
 
 
+def share_unlike(line):
+    differ, agree = map(int, line[-2:])
+    return differ / (differ + agree)
+
+
 def write_survey():
     survey = "village,latitude,longitude," + ",".join(f"q{q}" for q in range(QUESTIONS)) + "\n"
     for name, (north, east) in zip(names, sites):
@@ -106,7 +111,7 @@ boundaries = table(run("boundaries", "atlas", "--top", "100000"))[1:]
 assert 2 * VILLAGES < len(boundaries) < 3 * VILLAGES
 for a, b, _, _, differ, agree in boundaries:
     assert (int(agree), int(differ)) == tally(cells[a], cells[b])
-shares = [int(differ) / (int(differ) + int(agree)) for *_, differ, agree in boundaries]
+shares = [share_unlike(line) for line in boundaries]
 assert shares == sorted(shares, reverse=True)
 
 for options in [[], ["--question", "q7"]]:
@@ -163,3 +168,14 @@ assert table(run("boundaries", "odd", *every, warnings=[stray, left_out]))[1:] =
 drawn = ElementTree.fromstring(run("draw", "odd", warnings=[stray, left_out]))
 assert len(drawn.findall(".//{*}polygon")) == VILLAGES
 assert len(drawn.findall(".//{*}line")) == sum(line[4] != "0" for line in kept)
+
+# One village's list has its pairs from the whole one. v0 and v20 were barely surveyed.
+for name in ["v0", "v7", "v20", "v451", "v899"]:
+    own = [[name, b if a == name else a, *rest] for a, b, *rest in boundaries if name in (a, b)]
+    own.sort(key=lambda line: (-share_unlike(line), -int(line[4]), names.index(line[1])))
+    chosen = ["boundaries", "odd", *every, "--village", name]
+    assert table(run(*chosen, "--min-compared", "1"))[1:] == own
+    kept, left_out = well_founded(own, "pairs of neighbors")
+    warnings = [left_out.replace("out 1 pairs", "out 1 pair")] if kept != own else []
+    assert table(run(*chosen, warnings=warnings))[1:] == kept
+assert run("boundaries", "odd", "--village", "v3") == "v3 has no neighbor.\n"
