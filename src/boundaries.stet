@@ -61,6 +61,29 @@ pub fn measure(atlas: Index, borders: [Border], questions: [Question]) -> List<B
 // Measures just the borders that this row's village is on. It reads the runs even if there are
 // none, so that a damaged index is still refused.
 pub fn of_village(atlas: Index, borders: [Border], row: Size) -> List<Boundary> {
+  claim if every question in atlas.questions { atlas.can_read(question) } { succeeds }
+
+  // It has just the village's borders, unchanged and in the same order.
+  claim if succeeds {
+    identical(
+      result.map(each => each.border),
+      borders.filter(border => border.a == row or border.b == row),
+    )
+  }
+
+  // A pair's counts are the ones that it gets when all the borders are measured.
+  claim if succeeds {
+    every each in result {
+      is_tally(
+        atlas,
+        atlas.questions,
+        atlas.position_of(each.border.a),
+        atlas.position_of(each.border.b),
+        each.tally,
+      )
+    }
+  }
+
   measure(atlas, borders.filter(border => border.a == row or border.b == row), atlas.questions)
 }
 
