@@ -1178,6 +1178,16 @@ test "a build that's refused changes no file" with scenarios {
   })
 }
 
+test "build doesn't replace a types file or another survey" with scenarios {
+  (name, text) = each(("types.csv", spelled_types), ("other.csv", other_survey))
+  with_index(() => {
+    scenarios.write_file(name, text)
+    expect run_command("build line.csv --out {name}")
+      == refused("{name} isn't an index, so it wasn't replaced")
+    expect scenarios.read_file(name) == text
+  })
+}
+
 test "a file that isn't a whole index is refused" with scenarios {
   with_index(() => {
     file = scenarios.read_file_bytes("line") else panic("it was built")
