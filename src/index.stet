@@ -75,6 +75,8 @@ pub fn Index.encode(self) -> List<u8> {
 
 // A question's runs aren't looked at until they're needed.
 pub fn decode(file: [u8]) -> Index fails Unreadable {
+  claim (fails :foreign) == is_foreign(file)
+
   rest = file.strip_prefix(magic) else fail :foreign
   body = rest.slice(0, rest.size - checksum_size) else fail :damaged
   if rest.le32(body.size) != crc.crc32(0, body) { fail :damaged }
@@ -180,6 +182,9 @@ fn Index.unpack_column(self, question: Question, positions: [Size]) -> Column fa
 }
 
 // The rest of this file is only for the proofs.
+
+// Whether a file isn't an index at all, not even a damaged one.
+pub spec fn is_foreign(file: [u8]) -> Bool { not file.starts_with(magic) }
 
 // Whether this is an index of the survey.
 pub spec fn Index.holds(self, survey: Survey) -> Bool {

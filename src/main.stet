@@ -107,6 +107,17 @@ fn build(file: cli.File, out: cli.File) -> Text {
     is_durable and path == out.path() and check_distinct(file, out) returned _
   }
 
+  // It has looked at what it would replace. If that's a file, it was empty or an index.
+  claim before io.save(path, _, _) {
+    any io.stat(seen) returned found {
+      seen == path and every contents: List<u8> {
+        if found?.kind == :file and io.holds(path.display(), contents) {
+          contents.size == 0 or not index.is_foreign(contents)
+        }
+      }
+    }
+  }
+
   claim io.save.calls.size <= 1
   claim if succeeds { io.save returned _ }
   claim never uses files except [files.read, io.save]

@@ -1188,6 +1188,29 @@ test "build doesn't replace a types file or another survey" with scenarios {
   })
 }
 
+test "build replaces a file just if it's empty, or other commands take it for an index" (
+  kept: u8,
+  lead: u8,
+  tail: List<u8>,
+) with scenarios {
+  with_index(() => {
+    built = scenarios.read_file_bytes("line") else panic("it was built")
+
+    // Some or all of an index, which may have something before or after it.
+    part = built[..[0, 1, 3, 4, 5, built.size - 1, built.size][kept % 7]]
+    contents = concat([["", "", "", "\n", "\u{feff}"][lead % 5], part, tail])
+    scenarios.write_file("out", contents)
+    is_foreign = run_command("export out") == refused("out isn't a dialect map index")
+    result = run_command("build line.csv -o out")
+    if is_foreign and not contents.is_empty() {
+      expect result == refused("out isn't an index, so it wasn't replaced")
+      expect scenarios.read_file_bytes("out") == contents
+    } else {
+      expect result.exit_code == 0 and scenarios.read_file_bytes("out") == built
+    }
+  })
+}
+
 test "a file that isn't a whole index is refused" with scenarios {
   with_index(() => {
     file = scenarios.read_file_bytes("line") else panic("it was built")
