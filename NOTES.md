@@ -15,6 +15,7 @@
 9. With types, every ranking, map and list of villages has what I'd get by replacing each form with its types by hand, in the survey and the visitor's answers. Only the chain and its runs stay the index's own.
 10. The unedited output of `forms` is always accepted by `--types`, and changes no result.
 11. Choosing a village never changes who its neighbors are, or a pair's distance, share and counts.
+12. `build` never replaces a file that holds anything but an index.
 
 ## Other rules
 - A gap is stored as a run like any other answer, and counts in the total of runs. So villages with the same gaps are drawn together in the chain.
@@ -25,7 +26,8 @@
 - A cell is stored as it was written, so `a|b` and `b|a` are different answers for runs and for chaining. They have the same forms in every query.
 - A cell may have any number of forms. Spaces around a form and the way that an accent is encoded don't matter, but case does. A cell with only spaces and bars is unanswered.
 - Villages and questions are named exactly as the survey spells them, but the way that an accent is encoded doesn't matter. A survey that repeats a name is refused, so two villages called Wil need something like their cantons added.
-- `build` replaces whatever file `--out` names, unless that's the survey that it's reading. If it can't print its summary, it exits with 1, though the new index is saved.
+- A file that begins with `DMAP` counts as an index, even if it's damaged, and one that's lost those bytes doesn't. `build` looks at `--out` just before it saves, so a mistake in the survey is reported first. It follows links, such as `/dev/stdout` when that's a file, and doesn't replace a file that it can't read.
+- If `build` can't print its summary, it exits with 1, though the new index is saved.
 - `export` writes the survey's own order of rows, with commas, LF and only the quotes that are needed.
 - The first chain starts at the survey's first village, and keeps going to the remaining one with the highest share of identical answers.
 - Each point of the map belongs to the nearest village within reach, and villages are neighbors if their land shares more than a single point. Villages with the same coordinates are one site: they're neighbors, share their other neighbors, and have no hop between them. With only one site, the default reach is 1 km.

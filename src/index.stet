@@ -13,7 +13,7 @@ import ./runs { Run }
 import ./survey { Column, Survey, Village }
 import ./types { Types }
 
-const magic = "DMAP"
+pub const magic = "DMAP"
 const checksum_size = 4
 
 // `answers` has the question's distinct cells, which the packed runs refer to by number. Once it's

@@ -88,6 +88,15 @@ fn check_distinct(input: cli.File, out: cli.File) {
   }
 }
 
+// A pipe or a device isn't read, since that could wait forever or use up its input.
+fn check_replaceable(out: cli.File) {
+  if io.stat(out.path())?.kind != :file { return }
+  existing = io.open(out.path())
+  if existing.size() > 0 and existing.read_exact(0, index.magic.size) != index.magic.bytes {
+    fail Refusal { message: "{out.text()} isn't an index, so it wasn't replaced" }
+  }
+}
+
 fn build(file: cli.File, out: cli.File) -> Text {
   // What's saved is an index of the survey that was read. It keeps the survey's order, or has fewer
   // runs than that would, and no reversal would save another.
@@ -137,6 +146,9 @@ fn build(file: cli.File, out: cli.File) -> Text {
   // little to check.
   if atlas.run_count() != arranged.runs { panic("the distances disagree with the packed runs") }
   encoded = atlas.encode()
+
+  // This comes last, since a file may have been put there during a long build.
+  check_replaceable(out)
   io.save(out.path(), encoded)
   reports.built(given, arranged, encoded.size)
 }
