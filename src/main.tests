@@ -1163,6 +1163,37 @@ test "the other commands don't take --village" with scenarios {
   })
 }
 
+fn groups_warning(count: Int) -> Text {
+  warnings(["the map falls into {count} separate groups (see --reach)"])
+}
+
+test "two speakers in each town don't hide every boundary without a warning" with scenarios {
+  given = survey.parse(example_survey.utf8_lossy())
+  twins = given.villages.map(village => {
+    north = village.latitude.to_float() else panic("a latitude is a number")
+    survey.Village { ..village, name: "{village.name}2", latitude: (north + 0.001).to_fixed(3) }
+  })
+
+  columns =
+    given.columns.map(column => survey.Column { ..column, cells: column.cells + column.cells })
+  with_atlas(Survey { villages: given.villages + twins, columns }.to_csv(), () => {
+    pairs = listed(run_command("boundaries atlas --top 99"))
+    expect pairs.size == 31 and pairs.all(words => words.has("0.0%"))
+    for command in [
+      "boundaries atlas",
+      "boundaries atlas --village Luzern",
+      "draw atlas",
+      "draw atlas -q butter",
+    ] {
+      result = run_command(command)
+      expect result.exit_code == 0 and result.stderr == groups_warning(31)
+
+      // This leaves the same 31 groups.
+      expect run_command("{command} --reach 0.1").stderr == ""
+    }
+  })
+}
+
 test "a build that's refused changes no file" with scenarios {
   with_index(() => {
     scenarios.write_file("short.csv", "village,latitude,longitude,apple\nAu,47,8\n")
