@@ -1194,6 +1194,52 @@ test "two speakers in each town don't hide every boundary without a warning" wit
   })
 }
 
+// The villages are in up to five far-apart towns. Some share a site, and some answered nothing.
+fn clustered_csv(sample: Sample) -> Text {
+  var rng = random.new(sample.seed), text = "village,latitude,longitude,q"
+  for row in 0..sample.villages {
+    town = rng.below(1 + sample.kinds / 2)
+    text.add(
+      "\nv{row},{40 + town}.00{rng.below(3)},8.00{rng.below(3)},{["", "a", "b"][rng.below(3)]}"
+    )
+  }
+
+  text
+}
+
+// Each pair of neighbors makes one group of itself and any groups that it touches.
+fn groups_by_hand(borders: [land.Border]) -> List<List<Size>> {
+  var groups = List<List<Size>>()
+  for border in borders {
+    touched = groups.filter(group => group.has(border.a) or group.has(border.b))
+    groups.retain(group => not touched.has(group))
+    groups.push(touched.flat_map(group => copy group) + [border.a, border.b])
+  }
+
+  groups
+}
+
+test "a map in several groups gets one more warning, unless the reach was chosen" (sample: Sample)
+    with scenarios {
+  text = clustered_csv(sample)
+  found = Land(survey.parse(text).villages)
+  groups = groups_by_hand(found.borders()).size
+  with_atlas(text, () => {
+    for command in [
+      "boundaries atlas",
+      "boundaries atlas --min-compared 2",
+      "boundaries atlas --village v0",
+      "draw atlas",
+      "draw atlas -q q",
+    ] {
+      chosen = run_command("{command} --reach {found.reach}")
+      expect chosen.exit_code == 0 and not chosen.stderr.contains("group")
+      added = if groups >= 2 { groups_warning(groups) } else { "" }
+      expect run_command(command) == CommandResult { ..chosen, stderr: added + chosen.stderr }
+    }
+  })
+}
+
 test "a build that's refused changes no file" with scenarios {
   with_index(() => {
     scenarios.write_file("short.csv", "village,latitude,longitude,apple\nAu,47,8\n")
