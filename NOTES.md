@@ -32,9 +32,10 @@
 - The first chain starts at the survey's first village, and keeps going to the remaining one with the highest share of identical answers.
 - Each point of the map belongs to the nearest village within reach, and villages are neighbors if their land shares more than a single point. Villages with the same coordinates are one site: they're neighbors, share their other neighbors, and have no hop between them. With only one site, the default reach is 1 km.
 - The warning about villages with no neighbor goes by the map alone, whatever they answered. A survey of one village doesn't get it, and nor do far-off villages that are each other's neighbors.
+- The warning about separate groups comes before any other, and goes by the whole map, even if `--village` names a village that has no neighbor.
 - The map is treated as flat, which suits a country, and doesn't wrap at 180° of longitude. A degree of longitude is as long as it is at the sites' mean latitude, in which a far-off village counts like any other. Coordinates are rounded to about a centimeter. A wall that's only centimeters long can be missed if its other village is on another continent.
 - In a ranking, equal shares go by the number of agreements (or for boundaries, disagreements), and then by the survey's order. A village or a pair with nothing to compare isn't listed. Percentages are rounded down.
-- `boundaries --village` lists just that village's pairs, with it in the first column, and full ties go by the neighbor's place in the survey. Its only warning counts the village's own pairs that the default left out.
+- `boundaries --village` lists just that village's pairs, with it in the first column, and full ties go by the neighbor's place in the survey. Its warning about the default counts just the village's own pairs.
 - `--village` prints `Fern has no neighbor.` by the map alone, even for a survey of one village, and with the name as the survey spells it. A village that has neighbors, but too little to compare with any, gets `No neighbors answered enough of the same questions.`
 - The overall map leaves out the same pairs as `boundaries` does without `--village`, with the same warning. Villages with the same coordinates count as a pair there too, though they have no line.
 - A question's forms are listed with the most widely used first, and then in the order of their bytes. A control character in a name or a form is printed as U+FFFD in listings and maps, and as itself by `export` and `show`.

@@ -3,6 +3,7 @@
 // Each point belongs to the nearest village, if that's within `reach`, and two villages are
 // neighbors if their land shares a wall. Without a reach, villages at the map's edge would be
 // neighbors across any distance.
+import graph
 import parallel
 import ./survey { Village }
 
@@ -41,7 +42,7 @@ pub data Corner { point: Point, across: Size? }
 pub data Border { a: Size, b: Size, km: F64, wall: (Point, Point)? } where a < b
 
 // `plot_of` has the number of each row's plot.
-pub data Land { reach: F64, plots: List<Plot>, plot_of: List<Size> }
+pub data Land { reach: F64, is_reach_chosen: Bool, plots: List<Plot>, plot_of: List<Size> }
 
 fn Point.minus(self, other: Point) -> Point { Point { x: @x - other.x, y: @y - other.y } }
 fn Point.dot(self, other: Point) -> F64 { @x * other.x + @y * other.y }
@@ -74,7 +75,7 @@ pub fn Land.new(villages: [Village], chosen_reach: Reach? = none) -> Land {
     for row in plot.rows { plot_of[row] = number }
   }
 
-  Land { reach, plots, plot_of }
+  Land { reach, is_reach_chosen: chosen_reach is not none, plots, plot_of }
 }
 
 fn to_steps(text: Str) -> Int {
@@ -202,6 +203,15 @@ pub fn Land.isolated_rows(self, borders: [Border]) -> List<Size> {
   }
 
   List<Size>.filled_by(@plot_of.size, row => row).filter(row => not has_neighbor[row])
+}
+
+// Counts the groups of villages that steps across these borders join. A village that's on none of
+// them is in no group.
+pub fn Land.group_count(self, borders: [Border]) -> Size {
+  var joined = graph.UnionFind.new()
+  for border in borders { _ = joined.union(border.a, border.b) }
+  group_of = joined.labels(@plot_of.size)
+  Set.of(borders.map(border => group_of[border.a])).size
 }
 
 fn is_real_wall(from: Point, to: Point, site: Point, reach: F64) -> Bool {

@@ -8,7 +8,7 @@ import ./chain
 import ./distances { Distances }
 import ./drawing
 import ./index { Index, Question, Unreadable }
-import ./land { Land, Reach }
+import ./land { Border, Land, Reach }
 import ./placing { Reply }
 import ./reports { Unknown }
 import ./survey { Mistake, Survey }
@@ -175,8 +175,14 @@ fn min_compared(chosen: Positive?, tallies: [Tally], singular: Str, plural: Str)
   least
 }
 
-// Warns of villages with no neighbor, once the runs are known to be readable. `chosen` is the value
-// of --min-compared.
+fn warn_of_groups(land: Land, borders: [Border]) {
+  if land.is_reach_chosen { return }
+  count = land.group_count(borders)
+  if count > 1 { warn(reports.separate_groups(count)) }
+}
+
+// Warns of separate groups and of villages with no neighbor, once the runs are known to be
+// readable. `chosen` is the value of --min-compared.
 fn rank_neighbors(
   atlas: Index,
   land: Land,
@@ -185,6 +191,7 @@ fn rank_neighbors(
 ) -> List<Boundary> {
   borders = land.borders()
   all = boundaries.measure(atlas, borders, questions)
+  warn_of_groups(land, borders)
   isolated = land.isolated_rows(borders)
   if atlas.villages.size > 1 and not isolated.is_empty() { warn(reports.isolated(atlas, isolated)) }
   rank_pairs(all, chosen)
@@ -204,7 +211,10 @@ fn list_boundaries(atlas: Index, focus: Focus, ranking: Ranking, reach: Reach?) 
 
 fn list_neighbors(atlas: Index, village: Str, ranking: Ranking, reach: Reach?) -> Text {
   row = reports.find_village(atlas, village)
-  pairs = boundaries.of_village(atlas, Land(atlas.villages, reach).borders(), row)
+  land = Land(atlas.villages, reach)
+  borders = land.borders()
+  pairs = boundaries.of_village(atlas, borders, row)
+  warn_of_groups(land, borders)
   if pairs.is_empty() { return reports.no_neighbor(atlas, row) }
   reports.sharpest(atlas, rank_pairs(pairs, ranking.min_compared).first_items(ranking.top), row)
 }

@@ -420,13 +420,17 @@ test "the villages with no neighbor are counted, and the first ten are named in 
   })
 }
 
-test "there's no warning for a survey of one village, or for villages that share a site"
+test "a survey's only village isn't said to have no neighbor, nor are villages that share a site"
     with scenarios {
-  rows = each("A,47,8,x", "A,47,8,x\nB,47,8,x", "A,47,8,x\nB,47,8.1,x\nC,47,80,x\nD,47,80,x")
+  (rows, stderr) = each(
+    ("A,47,8,x", ""),
+    ("A,47,8,x\nB,47,8,x", ""),
+    ("A,47,8,x\nB,47,8.1,x\nC,47,80,x\nD,47,80,x", groups_warning(2)),
+  )
   with_atlas("village,latitude,longitude,q\n{rows}", () => {
     for command in ["boundaries atlas", "draw atlas", "draw atlas -q q"] {
       result = run_command(command)
-      expect result.exit_code == 0 and result.stderr == ""
+      expect result.exit_code == 0 and result.stderr == stderr
     }
   })
 }
@@ -1208,7 +1212,7 @@ fn clustered_csv(sample: Sample) -> Text {
 }
 
 // Each pair of neighbors makes one group of itself and any groups that it touches.
-fn groups_by_hand(borders: [land.Border]) -> List<List<Size>> {
+fn groups_by_hand(borders: [Border]) -> List<List<Size>> {
   var groups = List<List<Size>>()
   for border in borders {
     touched = groups.filter(group => group.has(border.a) or group.has(border.b))

@@ -139,6 +139,10 @@ pub fn isolated(atlas: Index, rows: [Size]) -> Text {
   "{rows.size.with_noun("village has", "villages have")} no neighbor: {names}{more}"
 }
 
+pub fn separate_groups(count: Size) -> Text {
+  "the map falls into {count.with_commas()} separate groups (see --reach)"
+}
+
 pub fn no_neighbor(atlas: Index, row: Size) -> Text {
   "{printf.replace_control_chars(atlas.villages[row].name)} has no neighbor.\n"
 }

@@ -179,3 +179,13 @@ for name in ["v0", "v7", "v20", "v451", "v899"]:
     warnings = [left_out.replace("out 1 pairs", "out 1 pair")] if kept != own else []
     assert table(run(*chosen, warnings=warnings))[1:] == kept
 assert run("boundaries", "odd", "--village", "v3") == "v3 has no neighbor.\n"
+
+# Now two villages are mistyped as 0,0, where they're each other's neighbors.
+sites[5] = sites[6] = (0, 0)
+write_survey()
+run("build", "survey.csv", "-o", "split")
+split = "the map falls into 2 separate groups (see --reach)"
+run("boundaries", "split", "--min-compared", "1", warnings=[split, stray])
+run("draw", "split", "-q", "q7", warnings=[split, stray])
+assert table(run("boundaries", "split", "--village", "v5", warnings=[split]))[1][:2] == ["v5", "v6"]
+assert run("boundaries", "split", "--village", "v3", warnings=[split]) == "v3 has no neighbor.\n"
