@@ -1244,6 +1244,25 @@ test "a map in several groups gets one more warning, unless the reach was chosen
   })
 }
 
+const ditto_survey = """
+  village\tlatitude\tlongitude\tbutter\tonion
+  Au\t47.0\t8.0\tAnke\tZibele
+  Berg\t47.1\t8.0\t"\tZibele
+  Dorf\t47.2\t8.0\t"\tBölle
+  Egg\t47.3\t8.0\tPutter\tBölle
+
+  """
+
+test "ditto marks don't swallow a village" with scenarios {
+  with_index(() => {
+    scenarios.write_file("ditto.tsv", ditto_survey)
+    expect run_command("build ditto.tsv --out line") == refused(
+      "ditto.tsv, line 3: a stray quote may have joined rows, since an answer has a line break and a whole row's separators"
+    )
+    expect run_command("export line").stdout == line_survey
+  })
+}
+
 test "a build that's refused changes no file" with scenarios {
   with_index(() => {
     scenarios.write_file("short.csv", "village,latitude,longitude,apple\nAu,47,8\n")
