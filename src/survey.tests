@@ -1,3 +1,6 @@
+import random
+import ./samples { Sample }
+
 const header = "village,latitude,longitude,apple,onion\n"
 
 test "each distinct cell gets a number" {
@@ -108,4 +111,66 @@ test "a header with other headings is refused for them, whatever its quotes" {
   )
   expect mistake_in("{headings};{each("q", "\"q\"", "\"q")}\nA;1;2;x\n")
     == "1: expected a CSV header that begins village,latitude,longitude"
+}
+
+test "wherever quotes stray among the answers, no village is lost without a word" (sample: Sample) {
+  var rng = random.new(sample.seed)
+  between = [",", ";", "\t"][rng.below(3)]
+  ending = ["\n", "\r\n"][rng.below(2)]
+  questions = List.filled_by(sample.questions, at => "q{at}")
+  var rows = [village_headings + questions] + List.filled_by(sample.villages, row => {
+    village: List<Text> = ["v{row}", "47", "8"]
+    village + questions.map(_ => copy ["", "a", "b|c"][rng.below(3)])
+  })
+
+  for _ in 0..2 * rng.below(3) {
+    (row, column) = (1 + rng.below(sample.villages), 3 + rng.below(sample.questions))
+    rows[row][column] = ["\"", "\"", "\"a", "a\""][rng.below(4)]
+  }
+
+  text = rows.map(row => row.join(between) + ending).join("")
+  survey = parse(text) catch _ {
+    expect text.contains("\"")
+    return
+  }
+
+  expect survey.villages.size == sample.villages
+}
+
+fn is_stray_quote_at(line: Int, mistake: Str) -> Bool {
+  mistake.starts_with("{line}: a stray quote may have joined rows")
+}
+
+test "an answer is refused just if it has a line break and as many separators as the header" (
+  sample: Sample,
+) {
+  var rng = random.new(sample.seed)
+  separators: [csv.Separator; 3] = [',', ';', '\t']
+  separator = separators[rng.below(3)]
+  line_break = ["", "\n", "\r\n", "\r"][rng.below(4)]
+  limit = 2 + sample.questions
+  count = limit - 2 + rng.below(4)
+  var pieces = List<Text>.filled_by(count, _ => ["a,", ";", "\t"][rng.below(3)]) + [line_break]
+  rng.shuffle(edit pieces)
+
+  // What's inside a heading isn't a separator, and neither a name nor a heading is an answer.
+  odd_name = "\n{",;\t".repeat(limit)}x"
+  headings = village_headings + List.filled_by(sample.questions, at => "q{at}{odd_name}")
+  var row: List<Text> = [odd_name, "47", "8"]
+  row.grow_by(sample.questions, "a,\nb")
+  row[3 + rng.below(sample.questions)] = pieces.join("")
+
+  var text = ""
+  csv.add_exact_row(edit text, headings, separator, :lf)
+  line = 1 + text.count("\n")
+  csv.add_exact_row(edit text, row, separator, :lf)
+  if line_break != "" and count >= limit {
+    expect is_stray_quote_at(line, mistake_in(text))
+  } else {
+    expect samples.cells_of(parse(text), 0) == row[3..]
+  }
+}
+
+test "a stray quote is blamed even if it leaves the row with too few cells" {
+  expect is_stray_quote_at(2, mistake_in("{header}A,1,2,\",x\nB,3,4,y,\"\n"))
 }
