@@ -2,6 +2,9 @@
 
 ## Open questions
 - With `--village`, should the default for `--min-compared` come from that village's pairs, or from all pairs? The ticket doesn't say. It comes from the village's own, since the whole atlas's default would leave a barely surveyed village's list empty, against rule 7. So the list may have a pair that plain `boundaries` leaves out.
+- Should the limit on line breaks and separators go by a whole row, with its village's name? It goes by each answer alone, since the ticket says that other cells with line breaks stay accepted. So a village can still be lost without a word in two ways:
+  - Two ditto marks in the `village` column join their rows, in a name.
+  - Four ditto marks can share a row's separators between two answers. With three questions, `A,47,8,",","` and then `B,47,9,x,",y` are read as one village.
 
 ## Rules that must always hold
 1. Every village's answers read back exactly as the survey gave them, including those with two forms or none.
@@ -26,6 +29,7 @@
 - A cell is stored as it was written, so `a|b` and `b|a` are different answers for runs and for chaining. They have the same forms in every query.
 - A cell may have any number of forms. Spaces around a form and the way that an accent is encoded don't matter, but case does. A cell with only spaces and bars is unanswered.
 - Villages and questions are named exactly as the survey spells them, but the way that an accent is encoded doesn't matter. A survey that repeats a name is refused, so two villages called Wil need something like their cantons added.
+- For the limit on an answer with a line break, a lone CR is one too, and the header's separators are those between its cells. A row that breaks it is refused for that, whatever else is wrong with it.
 - A file that begins with `DMAP` counts as an index, even if it's damaged, and one that's lost those bytes doesn't. `build` looks at `--out` just before it saves, so a mistake in the survey is reported first. It follows links, such as `/dev/stdout` when that's a file, and doesn't replace a file that it can't read.
 - If `build` can't print its summary, it exits with 1, though the new index is saved.
 - `export` writes the survey's own order of rows, with commas, LF and only the quotes that are needed.

@@ -986,10 +986,16 @@ test "what forms prints is accepted by --types, and changes no result" (seed: u3
     with scenarios {
   var rng = random.new(seed), writer = csv.Writer.for_programs(',')
   odd_name = "{odd_text(edit rng)}x{odd_text(edit rng)}"
-  writer.write_row(["village", "latitude", "longitude", "q", odd_name, "r"])
+
+  // With these unanswered questions, the header has more separators than any cell.
+  spare = List.filled_by(1 + any_cell.bytes.count(byte => byte is ',' | ';' | '\t'), at => "s{at}")
+  headings: List<Text> = ["village", "latitude", "longitude", "q", odd_name, "r"]
+  writer.write_row(headings + spare)
   for row in 0..4 {
-    cells = [odd_text(edit rng), odd_text(edit rng), "{any_cell}{odd_text(edit rng)}"]
-    writer.write_row(["v{row}", "47", "{row}", cells[0], cells[1], cells[2]])
+    var cells: List<Text> = ["v{row}", "47", "{row}"]
+    cells.extend([odd_text(edit rng), odd_text(edit rng), "{any_cell}{odd_text(edit rng)}"])
+    cells.grow_by(spare.size, "")
+    writer.write_row(cells)
   }
 
   with_atlas(writer.take_text(), () => {

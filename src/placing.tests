@@ -36,6 +36,11 @@ test "a mistake in the visitor's file is reported with its line" {
   expect parse_replies(atlas, "question,answer\nq0,a\nq1,\"b\n") fails Mistake { line: 3, .. }
 }
 
+test "a visitor's answer may have a line break and any number of separators" {
+  atlas = Index(samples.random_survey(1, 1, 1), [0])
+  expect parse_replies(atlas, "question,answer\nq0,\"a,,\n,,b\"\n")[0].forms == ["a,,\n,,b"]
+}
+
 test "a form is unheard only if no cell has it, alone or with others" {
   atlas = Index(survey.parse("village,latitude,longitude,q0,q1\nA,47,8,x,ab|c\n"), [0])
   expect unheard_forms(atlas, Reply { question: 1, forms: ["a", "ab", "c", "x"] }) == ["a", "x"]

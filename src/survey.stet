@@ -5,6 +5,7 @@ import ./runs { AnswerId }
 
 const village_headings: List<Text> = ["village", "latitude", "longitude"]
 const line_breaks = ascii_set("\r\n")
+const any_separator = ascii_set(",;\t")
 
 // The coordinates are kept as they were written, so that they read back exactly too.
 pub data Village { name: Text, latitude: Latitude, longitude: Longitude }
@@ -56,6 +57,7 @@ pub fn parse(text: Str) -> Survey fails Mistake {
   var villages = List<Village>(), seen = Set<Text>()
   var drafts = List.filled(questions.size, Draft {}), batch = Batch {}
   while reader.next() catch e { fail Mistake.of(e) } {
+    check_quotes(reader.row, questions.size, reader.line)
     village = parse_village(reader.row, questions.size, reader.line)
     if not seen.add(names.key(village.name)) {
       fail Mistake { line: reader.line, message: "there's already a village \"{village.name}\"" }
@@ -121,6 +123,20 @@ fn check_questions(questions: [Text], line: Int) {
     if question.is_blank() { fail Mistake { line, message: "a question has no name" } }
     if not seen.add(names.key(question)) {
       fail Mistake { line, message: "there's already a question \"{question}\"" }
+    }
+  }
+}
+
+// Two ditto marks in one column are valid CSV for a cell that runs from one row into a later one.
+fn check_quotes(row: [Text], question_count: Int, line: Int) {
+  header_separators = village_headings.size + question_count - 1
+  for cell in row.slice(village_headings.size, row.size) else [] {
+    if cell.size <= header_separators or cell.find_in(line_breaks) is none { continue }
+    if cell.bytes.count(byte => any_separator.has(byte)) >= header_separators {
+      fail Mistake {
+        line,
+        message: "a stray quote may have joined rows, since an answer has a line break and a whole row's separators",
+      }
     }
   }
 }

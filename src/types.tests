@@ -66,3 +66,7 @@ test "a form may be twice in one row, or have a row for each question" {
   types = with_rows("q,a|a,b\nr,a,c\n")
   expect types.regroup("q", "a") == "b" and types.regroup("r", "a") == "c"
 }
+
+test "a form or a type may have a line break and any number of separators" {
+  expect with_rows("q,\"a,,\n,,b\",\"c;;\n;;d\"\n").regroup("q", "a,,\n,,b") == "c;;\n;;d"
+}
