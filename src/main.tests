@@ -1269,6 +1269,69 @@ test "ditto marks don't swallow a village" with scenarios {
   })
 }
 
+// Each town has two speakers, and some text was pasted with invisible characters.
+const pasted_survey = """
+  village,latitude,longitude,butter,onion ,crust
+  Au,47.000,8.0,Angge,Zibele,Mutsch
+  Au 2,47.001,8.0,Angge\u{200b},Zibele,Mutsch
+  Berg,47.100,8.0,An\u{ad}ke,\u{200b},"Mürggu
+  (old, rare)"
+  Berg 2,47.101,8.0,Anke,Bölle,Gupf
+  Dorf,47.200,8.0,Schmalz,Bölle,Aahau
+  Dorf 2,47.201,8.0,Schmalz,Bölle,\u{feff} Aa\u{2060}hau
+
+  """
+
+const pasted_types = "question,form,type\nbutter,Angge,Anke\n"
+
+test "forms that look the same match, and still read back as written" with scenarios {
+  with_atlas(pasted_survey, () => {
+    scenarios.write_file("atlas", "DMAP, cut short")
+    expect run_command("build survey.csv --out atlas") == printed([
+      "Runs in the survey's order  13",
+      "After chaining              13",
+      "After 0 reversals           13",
+      "Packed 6 villages and 3 questions into 279 bytes.",
+    ])
+
+    scenarios.write_file("types.csv", pasted_types)
+    expect run_command("where atlas butter --types types.csv") == printed([
+      "Anke: 4 villages (Angge, Anke)",
+      "  Au, Au 2, Berg, Berg 2",
+      "Schmalz: 2 villages",
+      "  Dorf, Dorf 2",
+    ])
+
+    expect run_command("boundaries atlas") == warned(
+      ["the map falls into 3 separate groups (see --reach)"],
+      [
+        "village  neighbor   km  unlike  differ  agree",
+        "Berg     Berg 2    0.1   50.0%       1      1",
+        "Au       Au 2      0.1    0.0%       0      3",
+        "Dorf     Dorf 2    0.1    0.0%       0      3",
+      ],
+    )
+
+    expect run_command("export atlas") == CommandResult { stdout: pasted_survey }
+  })
+}
+
+test "names that look the same are one name" with scenarios {
+  with_atlas(pasted_survey, () => {
+    expect run_command("where atlas onion") == printed([
+      "Bölle: 3 villages",
+      "  Berg 2, Dorf, Dorf 2",
+      "Zibele: 2 villages",
+      "  Au, Au 2",
+    ])
+
+    twice = "village,latitude,longitude,butter\nWil,47.46,9.04,Putter\nWil ,47.60,8.51,Anke\n"
+    scenarios.write_file("twice.csv", twice)
+    expect run_command("build twice.csv --out other")
+      == refused("twice.csv, line 3: there's already a village \"Wil \"")
+  })
+}
+
 test "a build that's refused changes no file" with scenarios {
   with_index(() => {
     scenarios.write_file("short.csv", "village,latitude,longitude,apple\nAu,47,8\n")
