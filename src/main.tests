@@ -1332,6 +1332,121 @@ test "names that look the same are one name" with scenarios {
   })
 }
 
+const unseen: List<Text> = ["\u{200b}", "\u{ad}", "\u{2060}", "\u{feff}"]
+
+// Scatters invisible characters through the text, even between a letter and its accent.
+fn pasted(edit rng: random.Rng, text: Str) -> Text {
+  var result = ""
+  for piece in text.char_list().map(char => "{char}") + [""] {
+    while rng.below(3) == 0 { result.add(unseen[rng.below(4)]) }
+    result.add(piece)
+  }
+
+  result
+}
+
+// A cell in which each "a" has an umlaut, as it was typed or pasted.
+fn entered(edit rng: random.Rng, cell: Str, is_pasted: Bool) -> Text {
+  typed = cell.replace("a", "a\u{308}")
+  if is_pasted { pasted(edit rng, typed) } else { typed }
+}
+
+test "invisible characters in any form or type change nothing but the cells that read back" (
+  sample: Sample,
+) with scenarios {
+  var rng = random.new(sample.seed)
+  with_atlas(sample.patchy_csv(), () => {
+    atlas = index.decode(scenarios.read_file_bytes("atlas") else panic("it was built"))
+    given = survey.parse(sample.patchy_csv())
+    rules = random_rules(sample.seed, atlas.questions)
+    replies = atlas.questions.map(_ => letters.filter(_ => rng.below(3) == 0).join(" | "))
+    var results = List<List<CommandResult>>()
+    for is_pasted in [false, true] {
+      columns = given.columns.map(column => survey.Column {
+        ..column,
+        answers: column.answers.map(cell => entered(edit rng, cell, is_pasted)),
+      })
+
+      written = Survey { ..given, columns }
+      scenarios.write_file("copy", Index(written, atlas.chain).encode())
+      expect run_command("export copy").stdout == written.to_csv()
+
+      var types_file = "question,form,type\n", visitor = "question,answer\n"
+      for rule in rules {
+        forms = entered(edit rng, rule.forms.join("|"), is_pasted)
+        types_file.add("{rule.question},{forms},{entered(edit rng, rule.types, is_pasted)}\n")
+      }
+
+      for at, reply in replies { visitor.add("q{at},{entered(edit rng, reply, is_pasted)}\n") }
+      scenarios.write_file("types.csv", types_file)
+      var outcomes: List<CommandResult> = [run_command("forms copy")]
+      for command in [
+        "questions copy",
+        "where copy q1",
+        "where copy q1 '{entered(edit rng, "a | b", is_pasted)}'",
+        "where copy q1 '{entered(edit rng, "", is_pasted)}'",
+        "boundaries copy --top 99",
+        "place copy - --top 99",
+        "draw copy",
+        "draw copy -q q1",
+      ] {
+        outcomes.push(run_command(command, input: visitor))
+        outcomes.push(run_command("{command} --types types.csv", input: visitor))
+      }
+
+      results.push(outcomes)
+    }
+
+    for at, outcome in results[1] { expect outcome == results[0][at] }
+  })
+}
+
+// The name, with invisible characters anywhere and perhaps spaces around it.
+fn padded(edit rng: random.Rng, name: Str) -> Text {
+  spaces = ["", " ", "\u{a0} "]
+  (before, after) = (spaces[rng.below(3)], spaces[rng.below(3)])
+  pasted(edit rng, "{before}{name}{after}")
+}
+
+test "wherever a name is given, invisible characters and spaces around it don't count" (seed: u32)
+    with scenarios {
+  var rng = random.new(seed)
+  (village, question) = (padded(edit rng, "St. Gallen"), padded(edit rng, "Ba\u{308}r"))
+  (typed_village, typed_question) = (padded(edit rng, "St. Gallen"), padded(edit rng, "Bär"))
+  text = "village,latitude,longitude,q,{question}\nSt.Gallen,47,8,a,b\n{village},47,9,c,d\n"
+  with_atlas(text, () => {
+    expect run_command("export atlas") == CommandResult { stdout: text }
+    for (command, spelled, typed) in [
+      ("show atlas", village, typed_village),
+      ("boundaries atlas --village", village, typed_village),
+      ("where atlas", question, typed_question),
+      ("forms atlas", question, typed_question),
+      ("draw atlas -q", question, typed_question),
+    ] {
+      expected = run_command("{command} '{spelled}'")
+      expect expected.exit_code == 0 and run_command("{command} '{typed}'") == expected
+    }
+
+    expect run_command("where atlas '{typed_question}' x")
+      == refused("no village says \"x\" for \"{question}\"")
+    scenarios.write_file("types.csv", "question,form,type\n{typed_question},e,d\n")
+    visitor = "question,answer\n{typed_question},e\n"
+    homes = run_command("place atlas - --types types.csv --top 1", input: visitor)
+    expect homes.stderr == "" and homes.stdout.contains("\n{village}  100.0%")
+
+    blank = padded(edit rng, "")
+    for (changed, message) in [
+      ("{text}{typed_village},47,10,,", "4: there's already a village \"{typed_village}\""),
+      ("{text}{blank},47,10,,", "4: the village has no name"),
+      (text.replace(",q,", ",{typed_question},"), "1: there's already a question \"{question}\""),
+      (text.replace(",q,", ",{blank},"), "1: a question has no name"),
+    ] {
+      scenarios.write_file("bad.csv", changed)
+      expect run_command("build bad.csv -o bad") == refused("bad.csv, line {message}")
+    }
+  })
+}
+
 test "a build that's refused changes no file" with scenarios {
   with_index(() => {
     scenarios.write_file("short.csv", "village,latitude,longitude,apple\nAu,47,8\n")
