@@ -1,5 +1,5 @@
 // What a cell means: which forms it has, and whether it agrees with another.
-import unicode
+import ./spelling
 
 // Up to this many forms are quicker to search than to put in a Set.
 const few_forms = 16
@@ -10,16 +10,12 @@ pub fn forms_in(cell: Str) -> List<Text> {
 
   var forms = List<Text>()
   for piece in cell.split('|') {
-    form = normalize(piece)
+    form = spelling.normalize(piece)
     if not form.is_empty() { forms.push(form) }
   }
 
   if forms.size > 1 { Set.of(forms).keys() } else { forms }
 }
-
-// An umlaut can be typed as one character or as two. Case is kept, since it matters in some
-// transcriptions.
-fn normalize(form: Str) -> Text { unicode.nfc(unicode.trim(form)) }
 
 pub fn is_answered(cell: Str) -> Bool { not forms_in(cell).is_empty() }
 

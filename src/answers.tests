@@ -23,3 +23,8 @@ test "a mark that other surveys use for a gap is a form" {
   expect compare(forms_in(mark), forms_in(mark)) == :agree
   expect compare(forms_in(mark), forms_in("Anke")) == :differ
 }
+
+test "only four invisible characters don't count" {
+  other = each("\u{200c}", "\u{200d}", "\u{200e}", "\u{2061}", "\u{34f}", "\u{ac}", "\u{fe0f}")
+  expect forms_in("a{other}\u{200b}|\u{ad}{other}") == ["a{other}", other]
+}

@@ -525,15 +525,15 @@ test "odd cells are one form or none in a query, and still read back as written"
   })
 }
 
-test "a village or a question has to be named exactly" with scenarios {
+test "a village or a question has to be named in full, and in its own case" with scenarios {
   with_index(() => {
-    for name in ["Cha", "cham", "Cham ", ""] {
+    for name in ["Cha", "cham", "Ch am", "Cham\u{200c}", " ", ""] {
       expect run_command("show line '{name}'") == refused("there's no village \"{name}\"")
       expect run_command("boundaries line --village '{name}'")
         == refused("there's no village \"{name}\"")
     }
 
-    for name in ["app", "Apple", "apple ", ""] {
+    for name in ["app", "Apple", "ap ple", "apple\u{200c}", " ", ""] {
       expect run_command("where line '{name}'") == refused("there's no question \"{name}\"")
     }
   })
@@ -975,7 +975,7 @@ test "types give what replacing each form by hand does, on the same chain" (
 }
 
 // What CSV, the splitting of a cell or the encoding of an accent might trip on.
-const odd_chars = "aä\u{308}\u{338}| \u{a0}\u{2000}\u{feff},;\t\"\r\n\u{0}='"
+const odd_chars = "aä\u{308}\u{338}| \u{a0}\u{2000}\u{feff}\u{200b}\u{ad}\u{2060},;\t\"\r\n\u{0}='"
 
 fn odd_text(edit rng: random.Rng) -> Text {
   chars = odd_chars.char_list()
@@ -1284,6 +1284,13 @@ const pasted_survey = """
 
 const pasted_types = "question,form,type\nbutter,Angge,Anke\n"
 
+// The text itself has quotes around a cell that begins with U+FEFF.
+fn exported_cells() -> List<List<Text>> {
+  result = run_command("export atlas")
+  expect result.exit_code == 0 and result.stderr == ""
+  csv.rows(result.stdout, ',')
+}
+
 test "forms that look the same match, and still read back as written" with scenarios {
   with_atlas(pasted_survey, () => {
     scenarios.write_file("atlas", "DMAP, cut short")
@@ -1312,7 +1319,7 @@ test "forms that look the same match, and still read back as written" with scena
       ],
     )
 
-    expect run_command("export atlas") == CommandResult { stdout: pasted_survey }
+    expect exported_cells() == csv.rows(pasted_survey, ',')
   })
 }
 
@@ -1415,7 +1422,7 @@ test "wherever a name is given, invisible characters and spaces around it don't 
   (typed_village, typed_question) = (padded(edit rng, "St. Gallen"), padded(edit rng, "Bär"))
   text = "village,latitude,longitude,q,{question}\nSt.Gallen,47,8,a,b\n{village},47,9,c,d\n"
   with_atlas(text, () => {
-    expect run_command("export atlas") == CommandResult { stdout: text }
+    expect exported_cells() == csv.rows(text, ',')
     for (command, spelled, typed) in [
       ("show atlas", village, typed_village),
       ("boundaries atlas --village", village, typed_village),
@@ -1444,6 +1451,27 @@ test "wherever a name is given, invisible characters and spaces around it don't 
       scenarios.write_file("bad.csv", changed)
       expect run_command("build bad.csv -o bad") == refused("bad.csv, line {message}")
     }
+  })
+}
+
+test "an earlier version's index reads back, even if its survey would now be refused"
+    with scenarios {
+  villages =
+    ["Wil", "Wil ", "\u{ad}"].map(name => survey.Village { name, latitude: "47", longitude: "8" })
+  cells: List<Text> = ["a\u{200b}", "\u{feff}", "b,,,,\n,,,,c"]
+  columns =
+    ["q", "q "].map(question => survey.Column { question, answers: cells, cells: [0, 1, 2] })
+  given = Survey { villages, columns }
+  with_index(() => {
+    scenarios.write_file("old", Index(given, [2, 0, 1]).encode())
+    expect run_command("export old") == CommandResult { stdout: given.to_csv() }
+    for row, village in villages {
+      shown = run_command("show old '{village.name}'").stdout
+      expect csv.rows(shown, ',')[1..].map(line => line[1]) == [cells[row], cells[row]]
+    }
+
+    scenarios.write_file("types.csv", run_command("forms old").stdout)
+    expect run_command("questions old --types types.csv") == run_command("questions old")
   })
 }
 

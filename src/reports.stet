@@ -8,6 +8,7 @@ import ./chain { Chain }
 import ./index { Index, Question }
 import ./names { Names }
 import ./placing { Match }
+import ./spelling
 import ./survey { Survey }
 import ./types { Types }
 import ./usage { Usage }
@@ -97,7 +98,7 @@ pub fn where_used(atlas: Index, question: Str, form: Str?, chosen: Types? = none
     usages = usage.of_question(atlas, asked.regrouped(grouping))
   }
 
-  if form is some(cell) { usages = named_in(cell, usages, question) }
+  if form is some(cell) { usages = named_in(cell, usages, asked.name) }
   if usages.is_empty() { return "No village answered that question.\n" }
   gathered = chosen?.gather(asked.name, forms, usages.map(used => used.form)) else Map()
   usages.map(used => usage_lines(atlas, used, gathered.get(used.form) else [])).join("")
@@ -105,7 +106,10 @@ pub fn where_used(atlas: Index, question: Str, form: Str?, chosen: Types? = none
 
 // Picks out the usage of each of the cell's forms.
 fn named_in(cell: Str, usages: [Usage], question: Str) -> List<Usage> {
-  if not answers.is_answered(cell) { fail Unknown { message: unheard(cell, question) } }
+  if not answers.is_answered(cell) {
+    fail Unknown { message: unheard(spelling.without_invisible(cell), question) }
+  }
+
   by_form = Map.of(usages, used => (used.form, used))
   answers.forms_in(cell).map(wanted => {
     by_form.get(wanted) else fail Unknown { message: unheard(wanted, question) }

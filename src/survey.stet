@@ -120,7 +120,7 @@ fn check_questions(questions: [Text], line: Int) {
 
   var seen = Set<Text>()
   for question in questions {
-    if question.is_blank() { fail Mistake { line, message: "a question has no name" } }
+    if names.key(question).is_blank() { fail Mistake { line, message: "a question has no name" } }
     if not seen.add(names.key(question)) {
       fail Mistake { line, message: "there's already a question \"{question}\"" }
     }
@@ -147,7 +147,7 @@ fn parse_village(row: [Text], question_count: Int, line: Int) -> Village {
     fail Mistake { line, message: "expected {expected} cells, but found {row.size}" }
   }
 
-  if row[0].is_blank() { fail Mistake { line, message: "the village has no name" } }
+  if names.key(row[0]).is_blank() { fail Mistake { line, message: "the village has no name" } }
   latitude = Latitude.of(row[1])
     else fail Mistake { line, message: "the latitude \"{row[1]}\" isn't a number from -90 to 90" }
   longitude = Longitude.of(row[2]) else fail Mistake {

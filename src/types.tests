@@ -52,6 +52,9 @@ test "the first wrong row is refused, with its line" {
     ("q, | ,b", 2, "the row has no form"),
     ("Q,a,b", 2, "there's no question \"Q\""),
     (" ,a,b", 2, "there's no question \" \""),
+    ("\u{200b},a,b", 2, "there's no question \"\u{200b}\""),
+    ("q,\u{200b},b", 2, "the row has no form"),
+    ("q,ab,c\n q,a\u{ad}b,d", 3, "line 2 already covers \"ab\""),
     ("q,a,\"b", 2, "a quote isn't closed"),
     ("q,a,b\nq,a,b", 3, "line 2 already covers \"a\""),
     ("q,\"x\ny\",\n\nBär,ä,b\nBa\u{308}r,c| a\u{308},", 6, "line 5 already covers \"ä\""),
