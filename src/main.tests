@@ -1475,6 +1475,26 @@ test "an earlier version's index reads back, even if its survey would now be ref
   })
 }
 
+test "where and place don't deny a form that's in use, when it's the type that isn't"
+    with scenarios {
+  text = each(example_survey.utf8_lossy(), pasted_survey)
+  with_atlas(text, () => {
+    scenarios.write_file(
+      "types.csv",
+      if text == pasted_survey { pasted_types.bytes } else { example_types },
+    )
+    expect run_command("where atlas butter Angge").exit_code == 0
+    expect run_command("where atlas butter Angge --types types.csv")
+      == refused("no village has the type \"Angge\" for \"butter\"")
+
+    scenarios.write_file("types.csv", "{pasted_types}butter,x,Angge\n")
+    expect run_command(
+      "place atlas - --types types.csv",
+      input: "question,answer\nbutter,x\n",
+    ).stderr == warnings(["no village has the type \"Angge\" for \"butter\""])
+  })
+}
+
 test "a build that's refused changes no file" with scenarios {
   with_index(() => {
     scenarios.write_file("short.csv", "village,latitude,longitude,apple\nAu,47,8\n")
