@@ -1495,6 +1495,36 @@ test "where and place don't deny a form that's in use, when it's the type that i
   })
 }
 
+test "what no village is said to say, or to have as a type, is true of the survey" (sample: Sample)
+    with scenarios {
+  with_atlas(sample.patchy_csv(), () => {
+    atlas = index.decode(scenarios.read_file_bytes("atlas") else panic("it was built"))
+    rules = random_rules(sample.seed, atlas.questions)
+    rows = rules.map(rule => "{rule.question},{rule.forms.join("|")},{rule.types}\n")
+    scenarios.write_file("types.csv", "question,form,type\n{rows.join("")}")
+    cells = survey.parse(sample.patchy_csv()).columns[1].answers
+    for (options, applied, verb) in [
+      ("", List<Rule>(), "says"),
+      ("--types types.csv", rules, "has the type"),
+    ] {
+      in_use = cells.map(cell => by_hand(applied, "q1", cell)).join("|")
+      for name in letters + ["T"] {
+        asked = run_command("where atlas q1 {name} {options}")
+        if in_use.contains(name) {
+          expect asked.exit_code == 0
+        } else {
+          expect asked == refused("no village {verb} \"{name}\" for \"q1\"")
+        }
+
+        missing =
+          answers.forms_in(by_hand(applied, "q1", name)).filter(each => not in_use.contains(each))
+        expect run_command("place atlas - {options}", input: "question,answer\nq1,{name}\n").stderr
+          == missing.map(each => warnings(["no village {verb} \"{each}\" for \"q1\""])).join("")
+      }
+    }
+  })
+}
+
 test "a build that's refused changes no file" with scenarios {
   with_index(() => {
     scenarios.write_file("short.csv", "village,latitude,longitude,apple\nAu,47,8\n")
