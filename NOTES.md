@@ -52,5 +52,5 @@
 - A map prints the villages' names if there are at most 100, and otherwise has them as tooltips. Villages with the same coordinates share one patch, which has all their forms. A question's map has no line between two patches with a form in common, and on the overall map their line is that of the pair of villages that differs most.
 - A types file has the same separators as a visitor's, but its header has no further cells, and it can't be `-`. Only a question cell with nothing in it means every question, so one with just a space or an invisible character is an unknown question.
 - Two rows of a types file that cover one form for one question are refused at the later row, and the message names the earlier one too. One row may repeat a form. What an earlier version's `forms` printed is refused too, if two of its rows differ only in invisible characters, or a form has nothing else.
-- With `--types`, listings, maps and messages are worded as they are for forms, so a type that no village has gets `no village says "…"`. A type is listed, ordered and colored as a form of that name would be.
+- With `--types`, listings and maps are worded as they are for forms. A type is listed, ordered and colored as a form of that name would be.
 - `forms` prints a control character as itself, as `export` does. A question that nobody answered has no rows.

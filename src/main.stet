@@ -234,14 +234,16 @@ fn place(atlas: Index, visitor: cli.FileOrDash, ranking: Ranking, grouping: Grou
   name = visitor.file()?.text() else "standard input"
   contents = io.reader_or_stdin(visitor.path()).read_all()
   replies = read_text(name, contents, text => placing.parse_replies(atlas, text))
-  chosen = read_types(atlas, grouping) else return list_homes(atlas, replies, ranking)
-  list_homes(atlas.regrouped(chosen), replies.map(reply => reply.regrouped(atlas, chosen)), ranking)
+  chosen =
+    read_types(atlas, grouping) else return list_homes(atlas, replies, ranking, by_type: false)
+  regrouped = replies.map(reply => reply.regrouped(atlas, chosen))
+  list_homes(atlas.regrouped(chosen), regrouped, ranking, by_type: true)
 }
 
-fn list_homes(atlas: Index, replies: [Reply], ranking: Ranking) -> Text {
+fn list_homes(atlas: Index, replies: [Reply], ranking: Ranking, by_type: Bool) -> Text {
   for reply in replies {
     for form in placing.unheard_forms(atlas, reply) {
-      warn(reports.unheard(form, atlas.questions[reply.question].name))
+      warn(reports.unheard(form, atlas.questions[reply.question].name, is_type: by_type))
     }
   }
 

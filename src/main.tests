@@ -755,7 +755,7 @@ test "place warns once of a type that no village has, even if it's a village's f
     scenarios.write_file("odd.csv", "question,form,type\nbutter,x|y,Aahe\nbutter,Aahe,Anke\n")
     visitor = "question,answer\nbutter,x|Aahe|y\n"
     expect run_command("place atlas - --types odd.csv --top 1", input: visitor) == warned(
-      ["no village says \"Aahe\" for \"butter\""],
+      ["no village has the type \"Aahe\" for \"butter\""],
       ["village   alike  agree  differ", "Au       100.0%      1       0"],
     )
   })
@@ -781,7 +781,7 @@ test "where lists types, with the forms that each gathers" with scenarios {
 
     for form in ["Angge", "anke", "?"] {
       expect run_command("where atlas butter {form} --types types.csv")
-        == refused("no village says \"{form}\" for \"butter\"")
+        == refused("no village has the type \"{form}\" for \"butter\"")
     }
   })
 }
@@ -910,6 +910,11 @@ fn brackets_by_hand(rules: [Rule], question: Str, forms: [Text], name: Str) -> T
   if gathered == [name] { "" } else { " ({gathered.join(", ")})" }
 }
 
+// The same result, but a form that no village says is called a type.
+fn worded_for_types(result: CommandResult) -> CommandResult {
+  CommandResult { ..result, stderr: result.stderr.replace("village says", "village has the type") }
+}
+
 // Returns each question's line from `questions`, as its name, its runs and its forms.
 fn question_lines(command: Str) -> List<List<Text>> {
   ranking(command).map(words => words.map(word => word.replace(",", "")))
@@ -953,7 +958,8 @@ test "types give what replacing each form by hand does, on the same chain" (
     ] {
       expected = run_command("{command} edited {options}", input: edited_visitor)
       expect expected.exit_code == 0
-      expect run_command("{command} atlas {options} --types types.csv", input: visitor) == expected
+      expect run_command("{command} atlas {options} --types types.csv", input: visitor)
+        == worded_for_types(expected)
     }
 
     plain = question_lines("questions atlas")
@@ -969,7 +975,7 @@ test "types give what replacing each form by hand does, on the same chain" (
       })
 
       expect run_command("where atlas q1 {wanted} --types types.csv")
-        == CommandResult { ..expected, stdout: lines.join("") }
+        == CommandResult { ..worded_for_types(expected), stdout: lines.join("") }
     }
   })
 }

@@ -98,21 +98,24 @@ pub fn where_used(atlas: Index, question: Str, form: Str?, chosen: Types? = none
     usages = usage.of_question(atlas, asked.regrouped(grouping))
   }
 
-  if form is some(cell) { usages = named_in(cell, usages, asked.name) }
+  if form is some(cell) {
+    usages = named_in(cell, usages, asked.name, is_type: chosen is not none)
+  }
+
   if usages.is_empty() { return "No village answered that question.\n" }
   gathered = chosen?.gather(asked.name, forms, usages.map(used => used.form)) else Map()
   usages.map(used => usage_lines(atlas, used, gathered.get(used.form) else [])).join("")
 }
 
 // Picks out the usage of each of the cell's forms.
-fn named_in(cell: Str, usages: [Usage], question: Str) -> List<Usage> {
+fn named_in(cell: Str, usages: [Usage], question: Str, is_type: Bool) -> List<Usage> {
   if not answers.is_answered(cell) {
-    fail Unknown { message: unheard(spelling.without_invisible(cell), question) }
+    fail Unknown { message: unheard(spelling.without_invisible(cell), question, is_type) }
   }
 
   by_form = Map.of(usages, used => (used.form, used))
   answers.forms_in(cell).map(wanted => {
-    by_form.get(wanted) else fail Unknown { message: unheard(wanted, question) }
+    by_form.get(wanted) else fail Unknown { message: unheard(wanted, question, is_type) }
   })
 }
 
@@ -129,7 +132,11 @@ fn usage_lines(atlas: Index, used: Usage, gathered: [Text]) -> Text {
   lines
 }
 
-pub fn unheard(form: Str, question: Str) -> Text { "no village says \"{form}\" for \"{question}\"" }
+// A type that no village has may still be a form that some do say.
+pub fn unheard(form: Str, question: Str, is_type: Bool) -> Text {
+  verb = if is_type { "has the type" } else { "says" }
+  "no village {verb} \"{form}\" for \"{question}\""
+}
 
 // `results` is a count with its noun, such as "2 villages".
 pub fn left_out(results: Str, min_compared: Int) -> Text {
