@@ -1,7 +1,6 @@
 # Notes
 
 ## Open questions
-- With `--village`, should the default for `--min-compared` come from that village's pairs, or from all pairs? The ticket doesn't say. It comes from the village's own, since the whole atlas's default would leave a barely surveyed village's list empty, against rule 7. So the list may have a pair that plain `boundaries` leaves out.
 - Should the limit on line breaks and separators go by a whole row, with its village's name? It goes by each answer alone, since the ticket says that other cells with line breaks stay accepted. So a village can still be lost without a word in two ways:
   - Two ditto marks in the `village` column join their rows, in a name.
   - Four ditto marks can share a row's separators between two answers. With three questions, `A,47,8,",","` and then `B,47,9,x,",y` are read as one village.
@@ -42,6 +41,7 @@
 - The map is treated as flat, which suits a country, and doesn't wrap at 180° of longitude. A degree of longitude is as long as it is at the sites' mean latitude, in which a far-off village counts like any other. Coordinates are rounded to about a centimeter. A wall that's only centimeters long can be missed if its other village is on another continent.
 - In a ranking, equal shares go by the number of agreements (or for boundaries, disagreements), and then by the survey's order. A village or a pair with nothing to compare isn't listed. Percentages are rounded down.
 - `boundaries --village` lists just that village's pairs, with it in the first column, and full ties go by the neighbor's place in the survey. Its warning about the default counts just the village's own pairs.
+- With `--village`, the default for `--min-compared` comes from that village's own pairs. So a pair may be in one village's list and not in the other's.
 - `--village` prints `Fern has no neighbor.` by the map alone, even for a survey of one village, and with the name as the survey spells it. A village that has neighbors, but too little to compare with any, gets `No neighbors answered enough of the same questions.`
 - The overall map leaves out the same pairs as `boundaries` does without `--village`, with the same warning. Villages with the same coordinates count as a pair there too, though they have no line.
 - A question's forms are listed with the most widely used first, and then in the order of their bytes. A control character in a name or a form is printed as U+FFFD in listings and maps, and as itself by `export` and `show`.
