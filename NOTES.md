@@ -29,8 +29,8 @@
 - A cell is stored as it was written, so `a|b` and `b|a` are different answers for runs and for chaining, as are two that differ in an invisible character. They have the same forms in every query.
 - A cell may have any number of forms. Spaces around a form and the way that an accent is encoded don't matter, but case does. A cell with only spaces, bars and the four invisible characters is unanswered.
 - Names are matched as forms are, so case counts, and any Unicode space around one doesn't. A survey that repeats a name is refused, so two villages called Wil need something like their cantons added.
-- An earlier version's index may have two names that now count as one. Each is found by its own spelling, and any other spelling finds the later one.
-- For the limit on an answer with a line break, a lone CR is one too, and the header's separators are those between its cells. A row that breaks it is refused for that, whatever else is wrong with it.
+- An earlier version's index may have two names that now count as one. Each is found by its own spelling, and any other spelling finds the one that has no such characters, or else the later one.
+- For the limit on an answer with a line break, a lone CR is one too, and the header's separators are those between its cells. A row that breaks it is refused for that, even if it has the wrong number of cells too.
 - A file that begins with `DMAP` counts as an index, even if it's damaged, and one that's lost those bytes doesn't. `build` looks at `--out` just before it saves, so a mistake in the survey is reported first. It follows links, such as `/dev/stdout` when that's a file, and doesn't replace a file that it can't read.
 - If `build` can't print its summary, it exits with 1, though the new index is saved.
 - `export` writes the survey's own order of rows, with commas, LF and only the quotes that are needed, which include those around a cell that begins with U+FEFF.
