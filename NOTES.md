@@ -1,10 +1,5 @@
 # Notes
 
-## Open questions
-- Should the limit on line breaks and separators go by a whole row, with its village's name? It goes by each answer alone, since the ticket says that other cells with line breaks stay accepted. So a village can still be lost without a word in two ways:
-  - Two ditto marks in the `village` column join their rows, in a name.
-  - Four ditto marks can share a row's separators between two answers. With three questions, `A,47,8,",","` and then `B,47,9,x,",y` are read as one village.
-
 ## Rules that must always hold
 1. Every village's answers read back exactly as the survey gave them, including those with two forms or none, and from an earlier version's index too.
 2. A question that either side left unanswered counts as neither agreement nor disagreement.
