@@ -17,14 +17,19 @@ const line_survey = """
 
 const other_survey = "village,latitude,longitude,apple\nAu,47,8,Ürbsi\n"
 
-// Runs a test's commands on a machine where `line` is the index of `line_survey`.
-fn with_index(scene: fn()) {
-  files = [("line.csv", line_survey.bytes), ("other.csv", other_survey.bytes)]
-  scenarios.run(main, autostart: false, files: files, () => {
-    expect run_command("build line.csv -o line").exit_code == 0
+// Runs a test's commands on a machine where survey.csv has this text, and `atlas` is its index.
+fn with_atlas(text: Str, scene: fn()) {
+  scenarios.run(main, autostart: false, files: [("survey.csv", text.bytes)], () => {
+    expect run_command("build survey.csv --out atlas").exit_code == 0
     scene()
   })
 }
+
+fn index_bytes() -> List<u8> {
+  scenarios.read_file_bytes("atlas") else panic("it was built")
+}
+
+fn built_index() -> Index { index.decode(index_bytes()) }
 
 fn printed(lines: [Str]) -> CommandResult { CommandResult { stdout: lines.join("\n") + "\n" } }
 
@@ -33,36 +38,36 @@ fn refused(message: Str) -> CommandResult {
 }
 
 test "export and show read the answers back" with scenarios {
-  with_index(() => {
-    expect run_command("export line") == CommandResult { stdout: line_survey }
-    expect run_command("show line Cham")
+  with_atlas(line_survey, () => {
+    expect run_command("export atlas") == CommandResult { stdout: line_survey }
+    expect run_command("show atlas Cham")
       == printed(["question,answer", "apple,Bätzi|Bütschgi", "onion,Bölle", "snow,"])
-    expect run_command("show line Rom") == refused("there's no village \"Rom\"")
+    expect run_command("show atlas Rom") == refused("there's no village \"Rom\"")
   })
 }
 
 test "build chains the villages, and says how many runs that saved" with scenarios {
-  with_index(() => {
-    expect run_command("build line.csv -o line") == printed([
+  with_atlas(line_survey, () => {
+    expect run_command("build survey.csv -o atlas") == printed([
       "Runs in the survey's order  12",
       "After chaining               9",
       "After 0 reversals            9",
       "Packed 4 villages and 3 questions into 183 bytes.",
     ])
-    expect run_command("chain line") == printed(["1  Cham", "2  Dorf", "3  Au", "4  Bach"])
+    expect run_command("chain atlas") == printed(["1  Cham", "2  Dorf", "3  Au", "4  Bach"])
   })
 }
 
 test "where lists a form's villages, including those that have another too" with scenarios {
-  with_index(() => {
-    expect run_command("where line apple Bütschgi")
+  with_atlas(line_survey, () => {
+    expect run_command("where atlas apple Bütschgi")
       == printed(["Bütschgi: 2 villages", "  Cham, Dorf"])
-    expect run_command("where line snow")
+    expect run_command("where atlas snow")
       == printed(["schneie: 1 village", "  Au", "schniie: 1 village", "  Dorf"])
-    expect run_command("where line apple Ürbsi")
+    expect run_command("where atlas apple Ürbsi")
       == refused("no village says \"Ürbsi\" for \"apple\"")
-    expect run_command("where line pear") == refused("there's no question \"pear\"")
-    expect run_command("questions line") == printed([
+    expect run_command("where atlas pear") == refused("there's no question \"pear\"")
+    expect run_command("questions atlas") == printed([
       "question  runs  forms",
       "apple        3  Bütschgi, Gröibschi, Bätzi",
       "onion        2  Bölle, Zibele",
@@ -72,59 +77,59 @@ test "where lists a form's villages, including those that have another too" with
 }
 
 test "where takes two forms as show prints them, and lists each" with scenarios {
-  with_index(() => {
-    expect run_command("where line apple 'Bätzi|Bütschgi'")
+  with_atlas(line_survey, () => {
+    expect run_command("where atlas apple 'Bätzi|Bütschgi'")
       == printed(["Bätzi: 1 village", "  Cham", "Bütschgi: 2 villages", "  Cham, Dorf"])
   })
 }
 
 test "boundaries lists neighbors on the map, by how much they differ" with scenarios {
-  with_index(() => {
-    expect run_command("boundaries line") == printed([
+  with_atlas(line_survey, () => {
+    expect run_command("boundaries atlas") == printed([
       "village  neighbor   km  unlike  differ  agree",
       "Cham     Bach      7.6  100.0%       2      0",
       "Cham     Dorf      7.6    0.0%       0      2",
       "Au       Bach      7.6    0.0%       0      2",
     ])
-    expect run_command("boundaries line --min-compared 3")
+    expect run_command("boundaries atlas --min-compared 3")
       == printed(["No neighbors answered enough of the same questions."])
   })
 }
 
 test "draw prints a map" with scenarios {
-  with_index(() => {
-    expect run_command("draw line").stdout.count("<line") == 1
-    expect run_command("draw line -q onion").stdout.contains("Zibele (2)")
-    expect run_command("draw line -q pear") == refused("there's no question \"pear\"")
+  with_atlas(line_survey, () => {
+    expect run_command("draw atlas").stdout.count("<line") == 1
+    expect run_command("draw atlas -q onion").stdout.contains("Zibele (2)")
+    expect run_command("draw atlas -q pear") == refused("there's no question \"pear\"")
   })
 }
 
 test "place ranks the villages, and a gap neither helps nor hurts" with scenarios {
-  with_index(() => {
+  with_atlas(line_survey, () => {
     visitor = "question,answer\napple,Bätzi\nonion,Bölle\nsnow,schniie\n"
-    expect run_command("place line -", input: visitor) == printed([
+    expect run_command("place atlas -", input: visitor) == printed([
       "village   alike  agree  differ",
       "Cham     100.0%      2       0",
       "Dorf      66.6%      2       1",
       "Au         0.0%      0       3",
       "Bach       0.0%      0       2",
     ])
-    expect run_command("place line - --top 1 --min-compared 3", input: visitor)
+    expect run_command("place atlas - --top 1 --min-compared 3", input: visitor)
       == printed(["village  alike  agree  differ", "Dorf     66.6%      2       1"])
-    expect run_command("place line -", input: "question,answer\nsnow,\n")
+    expect run_command("place atlas -", input: "question,answer\nsnow,\n")
       == printed(["No village answered enough of the same questions."])
   })
 }
 
 test "place warns of a form that nobody uses, and refuses an unknown question" with scenarios {
-  with_index(() => {
-    expect run_command("place line - --top 1", input: "question,answer\nsnow,schnee\n")
+  with_atlas(line_survey, () => {
+    expect run_command("place atlas - --top 1", input: "question,answer\nsnow,schnee\n")
       == CommandResult {
         stdout: "village  alike  agree  differ\nAu        0.0%      0       1\n",
         stderr: "dialectmap: warning: no village says \"schnee\" for \"snow\"\n",
       }
 
-    expect run_command("place line -", input: "question,answer\npear,Bire\n")
+    expect run_command("place atlas -", input: "question,answer\npear,Bire\n")
       == refused("standard input, line 2: there's no question \"pear\"")
   })
 }
@@ -155,9 +160,8 @@ fn ranking(command: Str, input: Str = "") -> List<List<Text>> {
 }
 
 test "a ranking lists ten or --top, of those that rest on --min-compared questions" with scenarios {
-  scenarios.run(main, autostart: false, files: [("stairs.csv", staircase().bytes)], () => {
-    expect run_command("build stairs.csv -o stairs").exit_code == 0
-    visitor = run_command("show stairs v12").stdout
+  with_atlas(staircase(), () => {
+    visitor = run_command("show atlas v12").stdout
     for (options, top, least) in [
       ("--min-compared 1", 10, 1),
       ("--min-compared 1 --top 1", 1, 1),
@@ -169,11 +173,11 @@ test "a ranking lists ten or --top, of those that rest on --min-compared questio
       ("--min-compared 13", 10, 13),
     ] {
       borders = List.filled_by(13 - least, at => least - 1 + at).first_items(top)
-      expect ranking("boundaries stairs {options}").map(words => [words[1], words[4], words[5]])
+      expect ranking("boundaries atlas {options}").map(words => [words[1], words[4], words[5]])
         == borders.map(k => ["v{k}", "1", "{k}"])
 
       homes = List.filled_by(14 - least, at => 12 - at).first_items(top)
-      expect ranking("place stairs - {options}", visitor)
+      expect ranking("place atlas - {options}", visitor)
           .map(words => [words[0], words[2], words[3]])
         == homes.map(k => if k == 12 { ["v{k}", "13", "0"] } else { ["v{k}", "{k}", "1"] })
     }
@@ -191,14 +195,6 @@ const patchy_survey = """
   Hof,47.5,8.0,Putter,Bölle,Milch,Kind,
 
   """
-
-// Runs a test's commands on a machine where `atlas` is the index of this survey.
-fn with_atlas(text: Str, scene: fn()) {
-  scenarios.run(main, autostart: false, files: [("survey.csv", text.bytes)], () => {
-    expect run_command("build survey.csv --out atlas").exit_code == 0
-    scene()
-  })
-}
 
 fn warnings(messages: [Str]) -> Text {
   messages.map(message => "dialectmap: warning: {message}\n").join("")
@@ -301,8 +297,8 @@ test "draw refuses --min-compared below 1, or for a question's map" with scenari
     ("--min-compared 1 --question apple", "can't be given with --question"),
     ("-q apple --min-compared 2", "can't be given with --question"),
   )
-  with_index(() => {
-    expect run_command("draw line {options}") == CommandResult {
+  with_atlas(line_survey, () => {
+    expect run_command("draw atlas {options}") == CommandResult {
       exit_code: 2,
       stderr: "dialectmap: --min-compared {message} (see --help)\n",
     }
@@ -467,8 +463,8 @@ test "--reach sets how far a village's land extends" with scenarios {
 
 test "--reach is a number from 0.001 to 20000, and only for the commands that find neighbors"
     with scenarios {
-  with_index(() => {
-    for command in ["boundaries line", "draw line", "draw line -q onion"] {
+  with_atlas(line_survey, () => {
+    for command in ["boundaries atlas", "draw atlas", "draw atlas -q onion"] {
       for reach in [
         "0", "0.00099", "20000.1", "-5", "nan", "inf", "1e999", "10km", "1,5", "''", "",
       ] {
@@ -477,16 +473,16 @@ test "--reach is a number from 0.001 to 20000, and only for the commands that fi
       }
     }
 
-    expect run_command("draw line --reach 0").stderr
+    expect run_command("draw atlas --reach 0").stderr
       == "dialectmap: --reach: must be a number from 0.001 to 20000 (see --help)\n"
-    expect run_command("place line - --reach 10").exit_code == 2
+    expect run_command("place atlas - --reach 10").exit_code == 2
   })
 }
 
 test "a ranking's options have to be at least 1" with scenarios {
-  command = each("boundaries line", "place line -")
+  command = each("boundaries atlas", "place atlas -")
   option = each("--top", "--min-compared")
-  with_index(() => {
+  with_atlas(line_survey, () => {
     expect run_command("{command} {option} 0") == CommandResult {
       exit_code: 2,
       stderr: "dialectmap: {option} must be at least 1 (see --help)\n",
@@ -495,55 +491,53 @@ test "a ranking's options have to be at least 1" with scenarios {
 }
 
 test "a form's spaces and the encoding of its accents don't matter, but case does" with scenarios {
-  with_index(() => {
+  with_atlas(line_survey, () => {
     for form in ["Bu\u{308}tschgi", " Bütschgi\u{a0}"] {
-      expect run_command("where line apple '{form}'")
+      expect run_command("where atlas apple '{form}'")
         == printed(["Bütschgi: 2 villages", "  Cham, Dorf"])
       scenarios.write_file("visitor.csv", "question,answer\napple,{form}\n")
-      expect run_command("place line visitor.csv --top 1")
+      expect run_command("place atlas visitor.csv --top 1")
         == printed(["village   alike  agree  differ", "Cham     100.0%      1       0"])
     }
 
-    expect run_command("where line apple bütschgi")
+    expect run_command("where atlas apple bütschgi")
       == refused("no village says \"bütschgi\" for \"apple\"")
   })
 }
 
 test "odd cells are one form or none in a query, and still read back as written" with scenarios {
   odd = "village,latitude,longitude,q,none\nA,47,8,ä,\nB,47,9, a\u{308} |ä,|\nC,47,10, | , \nD,47,11,ä,\n"
-  scenarios.run(main, autostart: false, files: [("odd.csv", odd.bytes)], () => {
-    expect run_command("build odd.csv -o odd").exit_code == 0
-    expect run_command("export odd") == CommandResult { stdout: odd }
-    expect run_command("show odd B") == printed(["question,answer", "q, a\u{308} |ä", "none,|"])
-    expect run_command("chain odd") == printed(["1  A", "2  D", "3  B", "4  C"])
-    expect run_command("where odd q") == printed(["ä: 3 villages", "  A, D, B"])
-    expect run_command("where odd none") == printed(["No village answered that question."])
-    expect run_command("where odd none ä") == refused("no village says \"ä\" for \"none\"")
-    expect ranking("boundaries odd") == [["A", "B", "75.8", "0.0%", "0", "1"]]
-    expect ranking("place odd -", "question,answer\nq,ä\nnone,|\n").map(words => words.join(" "))
+  with_atlas(odd, () => {
+    expect run_command("export atlas") == CommandResult { stdout: odd }
+    expect run_command("show atlas B") == printed(["question,answer", "q, a\u{308} |ä", "none,|"])
+    expect run_command("chain atlas") == printed(["1  A", "2  D", "3  B", "4  C"])
+    expect run_command("where atlas q") == printed(["ä: 3 villages", "  A, D, B"])
+    expect run_command("where atlas none") == printed(["No village answered that question."])
+    expect run_command("where atlas none ä") == refused("no village says \"ä\" for \"none\"")
+    expect ranking("boundaries atlas") == [["A", "B", "75.8", "0.0%", "0", "1"]]
+    expect ranking("place atlas -", "question,answer\nq,ä\nnone,|\n").map(words => words.join(" "))
       == ["A 100.0% 1 0", "B 100.0% 1 0", "D 100.0% 1 0"]
   })
 }
 
 test "a village or a question has to be named in full, and in its own case" with scenarios {
-  with_index(() => {
+  with_atlas(line_survey, () => {
     for name in ["Cha", "cham", "Ch am", "Cham\u{200c}", " ", ""] {
-      expect run_command("show line '{name}'") == refused("there's no village \"{name}\"")
-      expect run_command("boundaries line --village '{name}'")
+      expect run_command("show atlas '{name}'") == refused("there's no village \"{name}\"")
+      expect run_command("boundaries atlas --village '{name}'")
         == refused("there's no village \"{name}\"")
     }
 
     for name in ["app", "Apple", "ap ple", "apple\u{200c}", " ", ""] {
-      expect run_command("where line '{name}'") == refused("there's no question \"{name}\"")
+      expect run_command("where atlas '{name}'") == refused("there's no question \"{name}\"")
     }
   })
 }
 
 test "a village is found by its name as it's typed, whose umlaut is one character" with scenarios {
   marked = "village,latitude,longitude,q\nZu\u{308}rich,47,8,x\n"
-  scenarios.run(main, autostart: false, files: [("marked.csv", marked.bytes)], () => {
-    expect run_command("build marked.csv -o marked").exit_code == 0
-    expect run_command("show marked Zürich") == printed(["question,answer", "q,x"])
+  with_atlas(marked, () => {
+    expect run_command("show atlas Zürich") == printed(["question,answer", "q,x"])
   })
 }
 
@@ -558,20 +552,19 @@ const spellings: List<Text> = [
 test "wherever a name is given, the encoding of its accents doesn't matter" with scenarios {
   written = each(spellings)
   text = "village,latitude,longitude,Buel,{written}\nBuel,47,8,a,b\n{written},47,9,c,d\n"
-  scenarios.run(main, autostart: false, files: [("names.csv", text.bytes)], () => {
-    expect run_command("build names.csv -o names").exit_code == 0
-    expect run_command("export names") == CommandResult { stdout: text }
+  with_atlas(text, () => {
+    expect run_command("export atlas") == CommandResult { stdout: text }
     for typed in spellings {
-      expect run_command("show names {typed}")
+      expect run_command("show atlas {typed}")
         == printed(["question,answer", "Buel,c", "{written},d"])
-      expect ranking("boundaries names --village {typed}").map(words => words[0]) == [written]
-      expect run_command("boundaries names --village {typed} --reach 1")
+      expect ranking("boundaries atlas --village {typed}").map(words => words[0]) == [written]
+      expect run_command("boundaries atlas --village {typed} --reach 1")
         == printed(["{written} has no neighbor."])
-      expect run_command("where names {typed} d") == printed(["d: 1 village", "  {written}"])
-      expect run_command("draw names -q {typed}").stdout.contains(">d (1)<")
-      expect ranking("place names - --top 1", "question,answer\n{typed},d\n")
+      expect run_command("where atlas {typed} d") == printed(["d: 1 village", "  {written}"])
+      expect run_command("draw atlas -q {typed}").stdout.contains(">d (1)<")
+      expect ranking("place atlas - --top 1", "question,answer\n{typed},d\n")
         == [[written, "100.0%", "1", "0"]]
-      expect run_command("place names -", input: "question,answer\n{written},d\n{typed},b\n")
+      expect run_command("place atlas -", input: "question,answer\n{written},d\n{typed},b\n")
         == refused("standard input, line 3: \"{typed}\" is there twice")
     }
   })
@@ -579,20 +572,19 @@ test "wherever a name is given, the encoding of its accents doesn't matter" with
 
 test "control characters in a survey can't break a listing" with scenarios {
   odd = "village,latitude,longitude,q\n\"A\nB\",47,8,x\u{1b}y\n"
-  scenarios.run(main, autostart: false, files: [("odd.csv", odd.bytes)], () => {
-    expect run_command("build odd.csv -o odd").exit_code == 0
-    expect run_command("where odd q") == printed(["x\u{fffd}y: 1 village", "  A\u{fffd}B"])
-    expect run_command("chain odd") == printed(["1  A\u{fffd}B"])
-    expect run_command("boundaries odd --village 'A\nB'")
+  with_atlas(odd, () => {
+    expect run_command("where atlas q") == printed(["x\u{fffd}y: 1 village", "  A\u{fffd}B"])
+    expect run_command("chain atlas") == printed(["1  A\u{fffd}B"])
+    expect run_command("boundaries atlas --village 'A\nB'")
       == printed(["A\u{fffd}B has no neighbor."])
-    expect run_command("export odd") == CommandResult { stdout: odd }
+    expect run_command("export atlas") == CommandResult { stdout: odd }
   })
 }
 
 test "place warns of every form that nobody uses" with scenarios {
-  with_index(() => {
+  with_atlas(line_survey, () => {
     visitor = "question,answer\nsnow,x|schneie|y\nonion,z\n"
-    expect run_command("place line -", input: visitor).stderr.lines() == [
+    expect run_command("place atlas -", input: visitor).stderr.lines() == [
       "dialectmap: warning: no village says \"x\" for \"snow\"",
       "dialectmap: warning: no village says \"y\" for \"snow\"",
       "dialectmap: warning: no village says \"z\" for \"onion\"",
@@ -602,9 +594,8 @@ test "place warns of every form that nobody uses" with scenarios {
 
 test "where has a line for each stretch of the chain" with scenarios {
   apart = "village,latitude,longitude,q,r,s\nA,47,8,x,a,a\nB,47,9,y,a,b\nC,47,10,x,b,b\n"
-  scenarios.run(main, autostart: false, files: [("apart.csv", apart.bytes)], () => {
-    expect run_command("build apart.csv -o apart").exit_code == 0
-    expect run_command("where apart q")
+  with_atlas(apart, () => {
+    expect run_command("where atlas q")
       == printed(["x: 2 villages", "  A", "  C", "y: 1 village", "  B"])
   })
 }
@@ -623,9 +614,8 @@ test "runs that are damaged behind a correct checksum are refused when they're r
     "draw bad -q apple",
     "place bad -",
   )
-  with_index(() => {
-    expect run_command("build other.csv -o other").exit_code == 0
-    file = scenarios.read_file_bytes("other") else panic("it was built")
+  with_atlas(other_survey, () => {
+    file = index_bytes()
 
     // The last byte before the checksum is the only run, which now covers two villages.
     body = concat([file[4..file.size - 5], [u8(1)]])
@@ -925,7 +915,7 @@ test "types give what replacing each form by hand does, on the same chain" (
   seed: u32,
 ) with scenarios {
   with_atlas(sample.patchy_csv(), () => {
-    atlas = index.decode(scenarios.read_file_bytes("atlas") else panic("it was built"))
+    atlas = built_index()
     rules = random_rules(seed, atlas.questions)
     rows = rules.map(rule => "{rule.question},{rule.forms.join("|")},{rule.types}\n")
     scenarios.write_file("types.csv", "question,form,type\n{rows.join("")}")
@@ -1161,17 +1151,17 @@ test "choosing a village gives its pairs from the whole list, unchanged" (
 }
 
 test "the other commands don't take --village" with scenarios {
-  with_index(() => {
+  with_atlas(line_survey, () => {
     for command in [
-      "build line.csv -o line",
-      "export line",
-      "show line Au",
-      "chain line",
-      "questions line",
-      "forms line",
-      "where line apple",
-      "draw line",
-      "place line -",
+      "build survey.csv -o atlas",
+      "export atlas",
+      "show atlas Au",
+      "chain atlas",
+      "questions atlas",
+      "forms atlas",
+      "where atlas apple",
+      "draw atlas",
+      "place atlas -",
     ] {
       result = run_command("{command} --village Au")
       expect result.exit_code == 2 and result.stdout == "" and result.stderr.contains("--village")
@@ -1266,12 +1256,12 @@ const ditto_survey = """
   """
 
 test "ditto marks don't swallow a village" with scenarios {
-  with_index(() => {
+  with_atlas(line_survey, () => {
     scenarios.write_file("ditto.tsv", ditto_survey)
-    expect run_command("build ditto.tsv --out line") == refused(
+    expect run_command("build ditto.tsv --out atlas") == refused(
       "ditto.tsv, line 3: a stray quote may have joined rows, since an answer has a line break and a whole row's separators"
     )
-    expect run_command("export line").stdout == line_survey
+    expect run_command("export atlas").stdout == line_survey
   })
 }
 
@@ -1369,7 +1359,7 @@ test "invisible characters in any form or type change nothing but the cells that
 ) with scenarios {
   var rng = random.new(sample.seed)
   with_atlas(sample.patchy_csv(), () => {
-    atlas = index.decode(scenarios.read_file_bytes("atlas") else panic("it was built"))
+    atlas = built_index()
     given = survey.parse(sample.patchy_csv())
     rules = random_rules(sample.seed, atlas.questions)
     replies = atlas.questions.map(_ => letters.filter(_ => rng.below(3) == 0).join(" | "))
@@ -1468,7 +1458,7 @@ test "an earlier version's index reads back, even if its survey would now be ref
   columns =
     ["q", "q "].map(question => survey.Column { question, answers: cells, cells: [0, 1, 2] })
   given = Survey { villages, columns }
-  with_index(() => {
+  with_atlas(line_survey, () => {
     scenarios.write_file("old", Index(given, [2, 0, 1]).encode())
     expect run_command("export old") == CommandResult { stdout: given.to_csv() }
     for row, village in villages {
@@ -1504,7 +1494,7 @@ test "where and place don't deny a form that's in use, when it's the type that i
 test "what no village is said to say, or to have as a type, is true of the survey" (sample: Sample)
     with scenarios {
   with_atlas(sample.patchy_csv(), () => {
-    atlas = index.decode(scenarios.read_file_bytes("atlas") else panic("it was built"))
+    atlas = built_index()
     rules = random_rules(sample.seed, atlas.questions)
     rows = rules.map(rule => "{rule.question},{rule.forms.join("|")},{rule.types}\n")
     scenarios.write_file("types.csv", "question,form,type\n{rows.join("")}")
@@ -1532,25 +1522,26 @@ test "what no village is said to say, or to have as a type, is true of the surve
 }
 
 test "a build that's refused changes no file" with scenarios {
-  with_index(() => {
+  with_atlas(line_survey, () => {
     scenarios.write_file("short.csv", "village,latitude,longitude,apple\nAu,47,8\n")
     scenarios.write_file("latin1.csv", [u8(0xfc)])
-    expect run_command("build short.csv -o line")
+    expect run_command("build short.csv -o atlas")
       == refused("short.csv, line 2: expected 4 cells, but found 3")
-    expect run_command("build latin1.csv -o line") == refused("latin1.csv isn't UTF-8 text")
-    expect run_command("build none.csv -o line") == refused("\"none.csv\": no such file or folder")
-    expect run_command("build line.csv -o ./line.csv") == refused("--out would overwrite line.csv")
-    expect run_command("build line.csv").exit_code == 2
-    expect scenarios.read_file("line.csv") == line_survey
-    expect run_command("export line").stdout == line_survey
+    expect run_command("build latin1.csv -o atlas") == refused("latin1.csv isn't UTF-8 text")
+    expect run_command("build none.csv -o atlas") == refused("\"none.csv\": no such file or folder")
+    expect run_command("build survey.csv -o ./survey.csv")
+      == refused("--out would overwrite survey.csv")
+    expect run_command("build survey.csv").exit_code == 2
+    expect scenarios.read_file("survey.csv") == line_survey
+    expect run_command("export atlas").stdout == line_survey
   })
 }
 
 test "build doesn't replace a types file or another survey" with scenarios {
   (name, text) = each(("types.csv", spelled_types), ("other.csv", other_survey))
-  with_index(() => {
+  with_atlas(line_survey, () => {
     scenarios.write_file(name, text)
-    expect run_command("build line.csv --out {name}")
+    expect run_command("build survey.csv --out {name}")
       == refused("{name} isn't an index, so it wasn't replaced")
     expect scenarios.read_file(name) == text
   })
@@ -1561,15 +1552,15 @@ test "build replaces a file just if it's empty, or other commands take it for an
   lead: u8,
   tail: List<u8>,
 ) with scenarios {
-  with_index(() => {
-    built = scenarios.read_file_bytes("line") else panic("it was built")
+  with_atlas(line_survey, () => {
+    built = index_bytes()
 
     // Some or all of an index, which may have something before or after it.
     part = built[..[0, 1, 3, 4, 5, built.size - 1, built.size][kept % 7]]
     contents = concat([["", "", "", "\n", "\u{feff}"][lead % 5], part, tail])
     scenarios.write_file("out", contents)
     is_foreign = run_command("export out") == refused("out isn't a dialect map index")
-    result = run_command("build line.csv -o out")
+    result = run_command("build survey.csv -o out")
     if is_foreign and not contents.is_empty() {
       expect result == refused("out isn't an index, so it wasn't replaced")
       expect scenarios.read_file_bytes("out") == contents
@@ -1580,19 +1571,25 @@ test "build replaces a file just if it's empty, or other commands take it for an
 }
 
 test "a file that isn't a whole index is refused" with scenarios {
-  with_index(() => {
-    file = scenarios.read_file_bytes("line") else panic("it was built")
+  with_atlas(line_survey, () => {
+    file = index_bytes()
     scenarios.write_file("cut", file[..file.size - 1])
     expect run_command("export cut") == refused("cut is damaged, so build it again")
-    expect run_command("export line.csv") == refused("line.csv isn't a dialect map index")
+    expect run_command("export survey.csv") == refused("survey.csv isn't a dialect map index")
   })
 }
 
 test "whatever fails in a build, the index is the old one or the new one" with scenarios {
-  with_index(() => check_all_or_nothing("build other.csv -o line", reads: ["export line"]))
+  with_atlas(line_survey, () => {
+    scenarios.write_file("other.csv", other_survey)
+    check_all_or_nothing("build other.csv -o atlas", reads: ["export atlas"])
+  })
 }
 
 test "two commands at once act as if one ran after the other" with scenarios {
-  second = each("build line.csv -o line", "export line")
-  with_index(() => check_concurrent("build other.csv -o line", second))
+  second = each("build survey.csv -o atlas", "export atlas")
+  with_atlas(line_survey, () => {
+    scenarios.write_file("other.csv", other_survey)
+    check_concurrent("build other.csv -o atlas", second)
+  })
 }
