@@ -29,8 +29,6 @@ fn index_bytes() -> List<u8> {
   scenarios.read_file_bytes("atlas") else panic("it was built")
 }
 
-fn built_index() -> Index { index.decode(index_bytes()) }
-
 fn printed(lines: [Str]) -> CommandResult { CommandResult { stdout: lines.join("\n") + "\n" } }
 
 fn refused(message: Str) -> CommandResult {
@@ -305,10 +303,10 @@ test "draw refuses --min-compared below 1, or for a question's map" with scenari
   })
 }
 
+fn to_count(word: Str) -> Int { word.to_int() else panic("{word} isn't a count") }
+
 // A line of a ranking ends with the two counts.
-fn rests_on(words: [Text]) -> Int {
-  words.last_items(2).sum(word => word.to_int() else panic("{word} isn't a count"))
-}
+fn rests_on(words: [Text]) -> Int { words.last_items(2).sum(word => to_count(word)) }
 
 fn well_founded(all: [List<Text>]) -> List<List<Text>> {
   all.filter(words => all.all(other => 2 * rests_on(words) >= rests_on(other)))
@@ -880,6 +878,21 @@ fn random_rules(seed: u32, questions: [Question]) -> List<Rule> {
   rules
 }
 
+fn write_types(rules: [Rule]) {
+  rows = rules.map(rule => "{rule.question},{rule.forms.join("|")},{rule.types}\n")
+  scenarios.write_file("types.csv", "question,form,type\n{rows.join("")}")
+}
+
+// Runs a test's commands on a machine with the index of this survey, and random rules in types.csv.
+fn with_random_types(text: Str, seed: u32, scene: fn(Index, [Rule])) {
+  with_atlas(text, () => {
+    atlas = index.decode(index_bytes())
+    rules = random_rules(seed, atlas.questions)
+    write_types(rules)
+    scene(atlas, rules)
+  })
+}
+
 // Replaces each form in a cell with its types, as the owner would in an editor.
 fn by_hand(rules: [Rule], question: Str, cell: Str) -> Text {
   replaced = cell.split('|').map(piece => {
@@ -914,12 +927,7 @@ test "types give what replacing each form by hand does, on the same chain" (
   sample: Sample,
   seed: u32,
 ) with scenarios {
-  with_atlas(sample.patchy_csv(), () => {
-    atlas = built_index()
-    rules = random_rules(seed, atlas.questions)
-    rows = rules.map(rule => "{rule.question},{rule.forms.join("|")},{rule.types}\n")
-    scenarios.write_file("types.csv", "question,form,type\n{rows.join("")}")
-
+  with_random_types(sample.patchy_csv(), seed, (atlas, rules) => {
     given = survey.parse(sample.patchy_csv())
     columns = given.columns.map(column => survey.Column {
       ..column,
@@ -1101,19 +1109,20 @@ test "--top counts the village's own rows, and is ten by default" with scenarios
   })
 }
 
-fn number_in(word: Str) -> Int {
-  word.trim_prefix("v").to_int() else panic("{word} has no number")
-}
+// The samples' villages are named for their rows, as v0, v1 and so on.
+fn row_of(name: Str) -> Int { to_count(name.trim_prefix("v")) }
 
-// Searches both columns of a whole ranking for a village, and orders its pairs as the ticket says.
+// Searches both columns of a whole ranking for a village, and puts it first in each of its pairs.
+// They're ordered by the share that's unlike, then by the number of disagreements, and then by the
+// neighbor's row in the survey.
 fn pairs_by_hand(all: [List<Text>], name: Text) -> List<List<Text>> {
   own = all.filter(words => words[..2].has(name)).map(words => {
     [name] + words[..2].filter(each => each != name) + words[2..]
   })
 
   own.sorted_by(words => {
-    differ = number_in(words[4])
-    (-F64(differ) / F64(rests_on(words)), -differ, number_in(words[1]))
+    differ = to_count(words[4])
+    (-F64(differ) / F64(rests_on(words)), -differ, row_of(words[1]))
   })
 }
 
@@ -1358,10 +1367,8 @@ test "invisible characters in any form or type change nothing but the cells that
   sample: Sample,
 ) with scenarios {
   var rng = random.new(sample.seed)
-  with_atlas(sample.patchy_csv(), () => {
-    atlas = built_index()
+  with_random_types(sample.patchy_csv(), sample.seed, (atlas, rules) => {
     given = survey.parse(sample.patchy_csv())
-    rules = random_rules(sample.seed, atlas.questions)
     replies = atlas.questions.map(_ => letters.filter(_ => rng.below(3) == 0).join(" | "))
     var results = List<List<CommandResult>>()
     for is_pasted in [false, true] {
@@ -1374,14 +1381,14 @@ test "invisible characters in any form or type change nothing but the cells that
       scenarios.write_file("copy", Index(written, atlas.chain).encode())
       expect run_command("export copy").stdout == written.to_csv()
 
-      var types_file = "question,form,type\n", visitor = "question,answer\n"
-      for rule in rules {
-        forms = entered(edit rng, rule.forms.join("|"), is_pasted)
-        types_file.add("{rule.question},{forms},{entered(edit rng, rule.types, is_pasted)}\n")
-      }
+      write_types(rules.map(rule => Rule {
+        ..rule,
+        forms: rule.forms.map(form => entered(edit rng, form, is_pasted)),
+        types: entered(edit rng, rule.types, is_pasted),
+      }))
 
+      var visitor = "question,answer\n"
       for at, reply in replies { visitor.add("q{at},{entered(edit rng, reply, is_pasted)}\n") }
-      scenarios.write_file("types.csv", types_file)
       var outcomes: List<CommandResult> = [run_command("forms copy")]
       for command in [
         "questions copy",
@@ -1493,11 +1500,7 @@ test "where and place don't deny a form that's in use, when it's the type that i
 
 test "what no village is said to say, or to have as a type, is true of the survey" (sample: Sample)
     with scenarios {
-  with_atlas(sample.patchy_csv(), () => {
-    atlas = built_index()
-    rules = random_rules(sample.seed, atlas.questions)
-    rows = rules.map(rule => "{rule.question},{rule.forms.join("|")},{rule.types}\n")
-    scenarios.write_file("types.csv", "question,form,type\n{rows.join("")}")
+  with_random_types(sample.patchy_csv(), sample.seed, (_, rules) => {
     cells = survey.parse(sample.patchy_csv()).columns[1].answers
     for (options, applied, verb) in [
       ("", List<Rule>(), "says"),
