@@ -3,29 +3,25 @@ import crc
 import csv
 import random
 import server/scenarios { CommandResult, check_all_or_nothing, check_concurrent, run_command }
+import ./commands/surveys {
+  cross_survey, example_survey, line_survey, other_survey, pasted_survey, patchy_survey,
+  slipped_survey, spelled_survey,
+}
+import ./commands/types_files {
+  Rule, by_hand, example_types, letters, pasted_types, spelled_types, with_random_types, with_types,
+  write_types,
+}
 import ./samples { Sample }
 
-// Four villages in a line from west to east, in the order Au, Bach, Cham, Dorf.
-const line_survey = """
-  village,latitude,longitude,apple,onion,snow
-  Cham,47,8.2,Bätzi|Bütschgi,Bölle,
-  Au,47,8.0,Gröibschi,Zibele,schneie
-  Dorf,47,8.3,Bütschgi,Bölle,schniie
-  Bach,47,8.1,Gröibschi,Zibele,
-
-  """
-
-const other_survey = "village,latitude,longitude,apple\nAu,47,8,Ürbsi\n"
-
 // Runs a test's commands on a machine where survey.csv has this text, and `atlas` is its index.
-fn with_atlas(text: Str, scene: fn()) {
+pub fn with_atlas(text: Str, scene: fn()) {
   scenarios.run(main, autostart: false, files: [("survey.csv", text.bytes)], () => {
     expect run_command("build survey.csv --out atlas").exit_code == 0
     scene()
   })
 }
 
-fn index_bytes() -> List<u8> {
+pub fn index_bytes() -> List<u8> {
   scenarios.read_file_bytes("atlas") else panic("it was built")
 }
 
@@ -182,18 +178,6 @@ test "a ranking lists ten or --top, of those that rest on --min-compared questio
   })
 }
 
-// Egg answered two of the five questions, and Feld one.
-const patchy_survey = """
-  village,latitude,longitude,butter,onion,milk,child,have
-  Au,47.0,8.0,Anke,Zibele,Miuch,Ching,hend
-  Berg,47.1,8.0,Anke,Bölle,Milch,Chind,hend
-  Dorf,47.2,8.0,Anke,Zibele,Milch,,
-  Egg,47.3,8.0,Anke,Zibele|Bölle,,,
-  Feld,47.4,8.0,,,Miuch,,
-  Hof,47.5,8.0,Putter,Bölle,Milch,Kind,
-
-  """
-
 fn warnings(messages: [Str]) -> Text {
   messages.map(message => "dialectmap: warning: {message}\n").join("")
 }
@@ -340,18 +324,6 @@ test "a result is left out, and counted, just if another rests on over twice as 
     }
   })
 }
-
-// Five villages in an L, and Zug, whose longitude should be 8.45.
-const slipped_survey = """
-  village,latitude,longitude,butter,onion,milk
-  Au,47.2,8.0,Anke,Zibele,Miuch
-  Berg,47.1,8.0,Anke,Zibele,Milch
-  Dorf,47.0,8.0,Anke,Zibele,Milch
-  Egg,47.0,8.15,Anke,Bölle,Milch
-  Feld,47.0,8.3,Putter,Bölle,Melch
-  Zug,47.0,84.5,Schmalz,Belle,Möuch
-
-  """
 
 test "a slip in one coordinate doesn't make neighbors of distant villages" with scenarios {
   with_atlas(slipped_survey, () => {
@@ -623,17 +595,6 @@ test "runs that are damaged behind a correct checksum are refused when they're r
   })
 }
 
-// One word has several spellings, and `?` marks a gap.
-const spelled_survey = """
-  village,latitude,longitude,butter,onion,crust
-  Au,47.0,8.0,Anke,Zibele,Mürggu
-  Berg,47.1,8.0,Angge|Anke,Ziibele,?
-  Dorf,47.2,8.0,Aahe,Bölle|?,?
-  Egg,47.3,8.0,Putter,Belle,Aahau
-  Feld,47.4,8.0,Schmalz,Zibölle,Aahau
-
-  """
-
 test "forms prints a types file, for every question or for one" with scenarios {
   with_atlas(spelled_survey, () => {
     expect run_command("build survey.csv --out atlas") == printed([
@@ -674,24 +635,6 @@ test "forms quotes as export does, and has no row for a question that nobody ans
     expect run_command("forms atlas")
       == printed(["question,form,type", `"q,r",=ä,=ä`, "\"q,r\",\"x\"\"\ny\",\"x\"\"\ny\""])
     expect run_command("forms atlas none") == printed(["question,form,type"])
-  })
-}
-
-const spelled_types = """
-  question,form,type
-  butter,Angge|Aahe|anke,Anke
-  onion,Ziibele,Zibele
-  onion,Belle,Bölle
-  onion,Zibölle,Zibele|Bölle
-  ,?|NA,
-
-  """
-
-// Runs a test's commands on a machine with the index of `spelled_survey`, and types.csv.
-fn with_types(scene: fn()) {
-  with_atlas(spelled_survey, () => {
-    scenarios.write_file("types.csv", spelled_types)
-    scene()
   })
 }
 
@@ -804,9 +747,6 @@ test "where has nothing to list if every form is dropped, and no form can break 
   })
 }
 
-const example_survey: [u8] = embed "../examples/survey.csv"
-const example_types: [u8] = embed "../examples/types.csv"
-
 test "the example types file groups the example survey by word" with scenarios {
   with_atlas(example_survey.utf8_lossy(), () => {
     scenarios.write_file("types.csv", example_types)
@@ -849,62 +789,6 @@ test "the other commands don't take --types" with scenarios {
     result = run_command("{command} --types types.csv")
     expect result.exit_code == 2 and result.stdout == "" and result.stderr.contains("--types")
   })
-}
-
-// A row of a types file. Each form and type is one letter.
-data Rule { question: Text, forms: List<Text>, types: Text }
-
-const letters: List<Text> = ["a", "b", "c", "d", "e"]
-const type_cells: List<Text> = ["", "a", "b", "c", "e", "T", "T|a", "d|U|T"]
-
-// Some forms have a row for every question, some have rows for single ones, and some have none.
-fn random_rules(seed: u32, questions: [Question]) -> List<Rule> {
-  var rng = random.new(seed), rules = List<Rule>()
-  shared = letters.filter(_ => rng.below(4) == 0)
-  for name in [""] + questions.map(question => question.name) {
-    var forms = copy shared
-    if name != "" {
-      forms = letters.filter(form => not shared.has(form) and rng.below(3) > 0)
-    }
-
-    rng.shuffle(edit forms)
-    for some_forms in forms.chunks(1 + rng.below(3)) {
-      types = type_cells[rng.below(type_cells.size)]
-      rules.push(Rule { question: name, forms: some_forms, types })
-    }
-  }
-
-  rng.shuffle(edit rules)
-  rules
-}
-
-fn write_types(rules: [Rule]) {
-  rows = rules.map(rule => "{rule.question},{rule.forms.join("|")},{rule.types}\n")
-  scenarios.write_file("types.csv", "question,form,type\n{rows.join("")}")
-}
-
-// Runs a test's commands on a machine with the index of this survey, and random rules in types.csv.
-fn with_random_types(text: Str, seed: u32, scene: fn(Index, [Rule])) {
-  with_atlas(text, () => {
-    atlas = index.decode(index_bytes())
-    rules = random_rules(seed, atlas.questions)
-    write_types(rules)
-    scene(atlas, rules)
-  })
-}
-
-// Replaces each form in a cell with its types, as the owner would in an editor.
-fn by_hand(rules: [Rule], question: Str, cell: Str) -> Text {
-  replaced = cell.split('|').map(piece => {
-    form = copy piece.trim()
-    rule = rules.first_where(each => {
-      (each.question == "" or each.question == question) and each.forms.has(form)
-    })
-
-    rule?.types else form
-  })
-
-  replaced.join("|")
 }
 
 // What `where` adds to a type's heading, given the question's forms in their order.
@@ -1019,18 +903,6 @@ test "what forms prints is accepted by --types, and changes no result" (seed: u3
     }
   })
 }
-
-// Dorf has a village on each side, and Fern is far off.
-const cross_survey = """
-  village,latitude,longitude,butter,onion,crust,child
-  Au,47.10,8.00,Anke,Zibele,Mutsch,Chind
-  Berg,47.00,8.16,Schmalz,Bölle,Gupf,Goof
-  Dorf,47.00,8.00,Anke,Zibele|Bölle,Gupf,Chind
-  Egg,46.91,8.00,Angge,Ziibele,,Chind
-  Feld,47.00,7.88,Anke,Zibele,Aahau,Chind
-  Fern,47.00,12.00,Putter,Zwiebel,Scherzl,Kind
-
-  """
 
 test "--village lists one village's neighbors, with no warning about the others" with scenarios {
   with_atlas(cross_survey, () => {
@@ -1273,21 +1145,6 @@ test "ditto marks don't swallow a village" with scenarios {
     expect run_command("export atlas").stdout == line_survey
   })
 }
-
-// Each town has two speakers, and some text was pasted with invisible characters.
-const pasted_survey = """
-  village,latitude,longitude,butter,onion ,crust
-  Au,47.000,8.0,Angge,Zibele,Mutsch
-  Au 2,47.001,8.0,Angge\u{200b},Zibele,Mutsch
-  Berg,47.100,8.0,An\u{ad}ke,\u{200b},"Mürggu
-  (old, rare)"
-  Berg 2,47.101,8.0,Anke,Bölle,Gupf
-  Dorf,47.200,8.0,Schmalz,Bölle,Aahau
-  Dorf 2,47.201,8.0,Schmalz,Bölle,\u{feff} Aa\u{2060}hau
-
-  """
-
-const pasted_types = "question,form,type\nbutter,Angge,Anke\n"
 
 // The text itself has quotes around a cell that begins with U+FEFF.
 fn exported_cells() -> List<List<Text>> {
