@@ -2,14 +2,13 @@
 import crc
 import csv
 import random
-import server/scenarios { CommandResult, check_all_or_nothing, check_concurrent, run_command }
+import server/scenarios { CommandResult, run_command }
 import ./commands/surveys {
   cross_survey, example_survey, line_survey, other_survey, pasted_survey, patchy_survey,
   slipped_survey, spelled_survey,
 }
 import ./commands/types_files {
-  Rule, by_hand, example_types, letters, pasted_types, spelled_types, with_random_types, with_types,
-  write_types,
+  Rule, by_hand, example_types, letters, pasted_types, with_random_types, with_types, write_types,
 }
 import ./samples { Sample }
 
@@ -25,9 +24,9 @@ pub fn index_bytes() -> List<u8> {
   scenarios.read_file_bytes("atlas") else panic("it was built")
 }
 
-fn printed(lines: [Str]) -> CommandResult { CommandResult { stdout: lines.join("\n") + "\n" } }
+pub fn printed(lines: [Str]) -> CommandResult { CommandResult { stdout: lines.join("\n") + "\n" } }
 
-fn refused(message: Str) -> CommandResult {
+pub fn refused(message: Str) -> CommandResult {
   CommandResult { exit_code: 1, stderr: "dialectmap: {message}\n" }
 }
 
@@ -37,18 +36,6 @@ test "export and show read the answers back" with scenarios {
     expect run_command("show atlas Cham")
       == printed(["question,answer", "apple,Bätzi|Bütschgi", "onion,Bölle", "snow,"])
     expect run_command("show atlas Rom") == refused("there's no village \"Rom\"")
-  })
-}
-
-test "build chains the villages, and says how many runs that saved" with scenarios {
-  with_atlas(line_survey, () => {
-    expect run_command("build survey.csv -o atlas") == printed([
-      "Runs in the survey's order  12",
-      "After chaining               9",
-      "After 0 reversals            9",
-      "Packed 4 villages and 3 questions into 183 bytes.",
-    ])
-    expect run_command("chain atlas") == printed(["1  Cham", "2  Dorf", "3  Au", "4  Bach"])
   })
 }
 
@@ -188,13 +175,6 @@ fn warned(messages: [Str], lines: [Str]) -> CommandResult {
 
 test "barely surveyed villages don't top the rankings, unless they're asked for" with scenarios {
   with_atlas(patchy_survey, () => {
-    expect run_command("build survey.csv --out atlas") == printed([
-      "Runs in the survey's order  20",
-      "After chaining              20",
-      "After 0 reversals           20",
-      "Packed 6 villages and 5 questions into 256 bytes.",
-    ])
-
     visitor = "question,answer\nbutter,Anke\nonion,Zibele\nmilk,Miuch\nchild,Chind\nhave,hend\n"
     expect run_command("place atlas -", input: visitor) == warned(
       ["left out 2 villages with fewer than 3 questions to compare (see --min-compared)"],
@@ -327,13 +307,6 @@ test "a result is left out, and counted, just if another rests on over twice as 
 
 test "a slip in one coordinate doesn't make neighbors of distant villages" with scenarios {
   with_atlas(slipped_survey, () => {
-    expect run_command("build survey.csv --out atlas") == printed([
-      "Runs in the survey's order  10",
-      "After chaining              10",
-      "After 0 reversals           10",
-      "Packed 6 villages and 3 questions into 219 bytes.",
-    ])
-
     expect run_command("boundaries atlas") == warned(
       ["1 village has no neighbor: Zug"],
       [
@@ -597,13 +570,6 @@ test "runs that are damaged behind a correct checksum are refused when they're r
 
 test "forms prints a types file, for every question or for one" with scenarios {
   with_atlas(spelled_survey, () => {
-    expect run_command("build survey.csv --out atlas") == printed([
-      "Runs in the survey's order  13",
-      "After chaining              13",
-      "After 0 reversals           13",
-      "Packed 5 villages and 3 questions into 233 bytes.",
-    ])
-
     expect run_command("forms atlas") == printed([
       "question,form,type",
       "butter,Anke,Anke",
@@ -906,13 +872,6 @@ test "what forms prints is accepted by --types, and changes no result" (seed: u3
 
 test "--village lists one village's neighbors, with no warning about the others" with scenarios {
   with_atlas(cross_survey, () => {
-    expect run_command("build survey.csv --out atlas") == printed([
-      "Runs in the survey's order  21",
-      "After chaining              18",
-      "After 0 reversals           18",
-      "Packed 6 villages and 4 questions into 296 bytes.",
-    ])
-
     expect run_command("boundaries atlas --village Dorf") == printed([
       "village  neighbor    km  unlike  differ  agree",
       "Dorf     Egg       10.0   66.6%       2      1",
@@ -1127,25 +1086,6 @@ test "a map in several groups gets one more warning, unless the reach was chosen
   })
 }
 
-const ditto_survey = """
-  village\tlatitude\tlongitude\tbutter\tonion
-  Au\t47.0\t8.0\tAnke\tZibele
-  Berg\t47.1\t8.0\t"\tZibele
-  Dorf\t47.2\t8.0\t"\tBölle
-  Egg\t47.3\t8.0\tPutter\tBölle
-
-  """
-
-test "ditto marks don't swallow a village" with scenarios {
-  with_atlas(line_survey, () => {
-    scenarios.write_file("ditto.tsv", ditto_survey)
-    expect run_command("build ditto.tsv --out atlas") == refused(
-      "ditto.tsv, line 3: a stray quote may have joined rows, since an answer has a line break and a whole row's separators"
-    )
-    expect run_command("export atlas").stdout == line_survey
-  })
-}
-
 // The text itself has quotes around a cell that begins with U+FEFF.
 fn exported_cells() -> List<List<Text>> {
   result = run_command("export atlas")
@@ -1155,14 +1095,6 @@ fn exported_cells() -> List<List<Text>> {
 
 test "forms that look the same match, and still read back as written" with scenarios {
   with_atlas(pasted_survey, () => {
-    scenarios.write_file("atlas", "DMAP, cut short")
-    expect run_command("build survey.csv --out atlas") == printed([
-      "Runs in the survey's order  13",
-      "After chaining              13",
-      "After 0 reversals           13",
-      "Packed 6 villages and 3 questions into 279 bytes.",
-    ])
-
     scenarios.write_file("types.csv", pasted_types)
     expect run_command("where atlas butter --types types.csv") == printed([
       "Anke: 4 villages (Angge, Anke)",
@@ -1381,75 +1313,11 @@ test "what no village is said to say, or to have as a type, is true of the surve
   })
 }
 
-test "a build that's refused changes no file" with scenarios {
-  with_atlas(line_survey, () => {
-    scenarios.write_file("short.csv", "village,latitude,longitude,apple\nAu,47,8\n")
-    scenarios.write_file("latin1.csv", [u8(0xfc)])
-    expect run_command("build short.csv -o atlas")
-      == refused("short.csv, line 2: expected 4 cells, but found 3")
-    expect run_command("build latin1.csv -o atlas") == refused("latin1.csv isn't UTF-8 text")
-    expect run_command("build none.csv -o atlas") == refused("\"none.csv\": no such file or folder")
-    expect run_command("build survey.csv -o ./survey.csv")
-      == refused("--out would overwrite survey.csv")
-    expect run_command("build survey.csv").exit_code == 2
-    expect scenarios.read_file("survey.csv") == line_survey
-    expect run_command("export atlas").stdout == line_survey
-  })
-}
-
-test "build doesn't replace a types file or another survey" with scenarios {
-  (name, text) = each(("types.csv", spelled_types), ("other.csv", other_survey))
-  with_atlas(line_survey, () => {
-    scenarios.write_file(name, text)
-    expect run_command("build survey.csv --out {name}")
-      == refused("{name} isn't an index, so it wasn't replaced")
-    expect scenarios.read_file(name) == text
-  })
-}
-
-test "build replaces a file just if it's empty, or other commands take it for an index" (
-  kept: u8,
-  lead: u8,
-  tail: List<u8>,
-) with scenarios {
-  with_atlas(line_survey, () => {
-    built = index_bytes()
-
-    // Some or all of an index, which may have something before or after it.
-    part = built[..[0, 1, 3, 4, 5, built.size - 1, built.size][kept % 7]]
-    contents = concat([["", "", "", "\n", "\u{feff}"][lead % 5], part, tail])
-    scenarios.write_file("out", contents)
-    is_foreign = run_command("export out") == refused("out isn't a dialect map index")
-    result = run_command("build survey.csv -o out")
-    if is_foreign and not contents.is_empty() {
-      expect result == refused("out isn't an index, so it wasn't replaced")
-      expect scenarios.read_file_bytes("out") == contents
-    } else {
-      expect result.exit_code == 0 and scenarios.read_file_bytes("out") == built
-    }
-  })
-}
-
 test "a file that isn't a whole index is refused" with scenarios {
   with_atlas(line_survey, () => {
     file = index_bytes()
     scenarios.write_file("cut", file[..file.size - 1])
     expect run_command("export cut") == refused("cut is damaged, so build it again")
     expect run_command("export survey.csv") == refused("survey.csv isn't a dialect map index")
-  })
-}
-
-test "whatever fails in a build, the index is the old one or the new one" with scenarios {
-  with_atlas(line_survey, () => {
-    scenarios.write_file("other.csv", other_survey)
-    check_all_or_nothing("build other.csv -o atlas", reads: ["export atlas"])
-  })
-}
-
-test "two commands at once act as if one ran after the other" with scenarios {
-  second = each("build survey.csv -o atlas", "export atlas")
-  with_atlas(line_survey, () => {
-    scenarios.write_file("other.csv", other_survey)
-    check_concurrent("build other.csv -o atlas", second)
   })
 }
