@@ -1,11 +1,10 @@
 // These tests run the real main on a simulated machine.
-import crc
 import csv
 import random
 import server/scenarios { CommandResult, run_command }
 import ./commands/surveys {
-  cross_survey, example_survey, line_survey, other_survey, pasted_survey, patchy_survey,
-  slipped_survey, spelled_survey,
+  cross_survey, example_survey, line_survey, pasted_survey, patchy_survey, slipped_survey,
+  spelled_survey,
 }
 import ./commands/types_files {
   Rule, by_hand, example_types, letters, pasted_types, with_random_types, with_types, write_types,
@@ -30,40 +29,6 @@ pub fn refused(message: Str) -> CommandResult {
   CommandResult { exit_code: 1, stderr: "dialectmap: {message}\n" }
 }
 
-test "export and show read the answers back" with scenarios {
-  with_atlas(line_survey, () => {
-    expect run_command("export atlas") == CommandResult { stdout: line_survey }
-    expect run_command("show atlas Cham")
-      == printed(["question,answer", "apple,Bätzi|Bütschgi", "onion,Bölle", "snow,"])
-    expect run_command("show atlas Rom") == refused("there's no village \"Rom\"")
-  })
-}
-
-test "where lists a form's villages, including those that have another too" with scenarios {
-  with_atlas(line_survey, () => {
-    expect run_command("where atlas apple Bütschgi")
-      == printed(["Bütschgi: 2 villages", "  Cham, Dorf"])
-    expect run_command("where atlas snow")
-      == printed(["schneie: 1 village", "  Au", "schniie: 1 village", "  Dorf"])
-    expect run_command("where atlas apple Ürbsi")
-      == refused("no village says \"Ürbsi\" for \"apple\"")
-    expect run_command("where atlas pear") == refused("there's no question \"pear\"")
-    expect run_command("questions atlas") == printed([
-      "question  runs  forms",
-      "apple        3  Bütschgi, Gröibschi, Bätzi",
-      "onion        2  Bölle, Zibele",
-      "snow         4  schneie, schniie",
-    ])
-  })
-}
-
-test "where takes two forms as show prints them, and lists each" with scenarios {
-  with_atlas(line_survey, () => {
-    expect run_command("where atlas apple 'Bätzi|Bütschgi'")
-      == printed(["Bätzi: 1 village", "  Cham", "Bütschgi: 2 villages", "  Cham, Dorf"])
-  })
-}
-
 test "boundaries lists neighbors on the map, by how much they differ" with scenarios {
   with_atlas(line_survey, () => {
     expect run_command("boundaries atlas") == printed([
@@ -82,36 +47,6 @@ test "draw prints a map" with scenarios {
     expect run_command("draw atlas").stdout.count("<line") == 1
     expect run_command("draw atlas -q onion").stdout.contains("Zibele (2)")
     expect run_command("draw atlas -q pear") == refused("there's no question \"pear\"")
-  })
-}
-
-test "place ranks the villages, and a gap neither helps nor hurts" with scenarios {
-  with_atlas(line_survey, () => {
-    visitor = "question,answer\napple,Bätzi\nonion,Bölle\nsnow,schniie\n"
-    expect run_command("place atlas -", input: visitor) == printed([
-      "village   alike  agree  differ",
-      "Cham     100.0%      2       0",
-      "Dorf      66.6%      2       1",
-      "Au         0.0%      0       3",
-      "Bach       0.0%      0       2",
-    ])
-    expect run_command("place atlas - --top 1 --min-compared 3", input: visitor)
-      == printed(["village  alike  agree  differ", "Dorf     66.6%      2       1"])
-    expect run_command("place atlas -", input: "question,answer\nsnow,\n")
-      == printed(["No village answered enough of the same questions."])
-  })
-}
-
-test "place warns of a form that nobody uses, and refuses an unknown question" with scenarios {
-  with_atlas(line_survey, () => {
-    expect run_command("place atlas - --top 1", input: "question,answer\nsnow,schnee\n")
-      == CommandResult {
-        stdout: "village  alike  agree  differ\nAu        0.0%      0       1\n",
-        stderr: "dialectmap: warning: no village says \"schnee\" for \"snow\"\n",
-      }
-
-    expect run_command("place atlas -", input: "question,answer\npear,Bire\n")
-      == refused("standard input, line 2: there's no question \"pear\"")
   })
 }
 
@@ -134,7 +69,7 @@ fn listed(result: CommandResult) -> List<List<Text>> {
 }
 
 // The same, for a command that has nothing to warn of.
-fn ranking(command: Str, input: Str = "") -> List<List<Text>> {
+pub fn ranking(command: Str, input: Str = "") -> List<List<Text>> {
   result = run_command(command, input: input)
   expect result.stderr == ""
   listed(result)
@@ -169,7 +104,7 @@ fn warnings(messages: [Str]) -> Text {
   messages.map(message => "dialectmap: warning: {message}\n").join("")
 }
 
-fn warned(messages: [Str], lines: [Str]) -> CommandResult {
+pub fn warned(messages: [Str], lines: [Str]) -> CommandResult {
   CommandResult { ..printed(lines), stderr: warnings(messages) }
 }
 
@@ -448,21 +383,6 @@ test "a form's spaces and the encoding of its accents don't matter, but case doe
   })
 }
 
-test "odd cells are one form or none in a query, and still read back as written" with scenarios {
-  odd = "village,latitude,longitude,q,none\nA,47,8,ä,\nB,47,9, a\u{308} |ä,|\nC,47,10, | , \nD,47,11,ä,\n"
-  with_atlas(odd, () => {
-    expect run_command("export atlas") == CommandResult { stdout: odd }
-    expect run_command("show atlas B") == printed(["question,answer", "q, a\u{308} |ä", "none,|"])
-    expect run_command("chain atlas") == printed(["1  A", "2  D", "3  B", "4  C"])
-    expect run_command("where atlas q") == printed(["ä: 3 villages", "  A, D, B"])
-    expect run_command("where atlas none") == printed(["No village answered that question."])
-    expect run_command("where atlas none ä") == refused("no village says \"ä\" for \"none\"")
-    expect ranking("boundaries atlas") == [["A", "B", "75.8", "0.0%", "0", "1"]]
-    expect ranking("place atlas -", "question,answer\nq,ä\nnone,|\n").map(words => words.join(" "))
-      == ["A 100.0% 1 0", "B 100.0% 1 0", "D 100.0% 1 0"]
-  })
-}
-
 test "a village or a question has to be named in full, and in its own case" with scenarios {
   with_atlas(line_survey, () => {
     for name in ["Cha", "cham", "Ch am", "Cham\u{200c}", " ", ""] {
@@ -510,61 +430,6 @@ test "wherever a name is given, the encoding of its accents doesn't matter" with
       expect run_command("place atlas -", input: "question,answer\n{written},d\n{typed},b\n")
         == refused("standard input, line 3: \"{typed}\" is there twice")
     }
-  })
-}
-
-test "control characters in a survey can't break a listing" with scenarios {
-  odd = "village,latitude,longitude,q\n\"A\nB\",47,8,x\u{1b}y\n"
-  with_atlas(odd, () => {
-    expect run_command("where atlas q") == printed(["x\u{fffd}y: 1 village", "  A\u{fffd}B"])
-    expect run_command("chain atlas") == printed(["1  A\u{fffd}B"])
-    expect run_command("boundaries atlas --village 'A\nB'")
-      == printed(["A\u{fffd}B has no neighbor."])
-    expect run_command("export atlas") == CommandResult { stdout: odd }
-  })
-}
-
-test "place warns of every form that nobody uses" with scenarios {
-  with_atlas(line_survey, () => {
-    visitor = "question,answer\nsnow,x|schneie|y\nonion,z\n"
-    expect run_command("place atlas -", input: visitor).stderr.lines() == [
-      "dialectmap: warning: no village says \"x\" for \"snow\"",
-      "dialectmap: warning: no village says \"y\" for \"snow\"",
-      "dialectmap: warning: no village says \"z\" for \"onion\"",
-    ]
-  })
-}
-
-test "where has a line for each stretch of the chain" with scenarios {
-  apart = "village,latitude,longitude,q,r,s\nA,47,8,x,a,a\nB,47,9,y,a,b\nC,47,10,x,b,b\n"
-  with_atlas(apart, () => {
-    expect run_command("where atlas q")
-      == printed(["x: 2 villages", "  A", "  C", "y: 1 village", "  B"])
-  })
-}
-
-test "runs that are damaged behind a correct checksum are refused when they're read"
-    with scenarios {
-  command = each(
-    "export bad",
-    "show bad Au",
-    "questions bad",
-    "forms bad",
-    "where bad apple",
-    "boundaries bad",
-    "boundaries bad --village Au",
-    "draw bad",
-    "draw bad -q apple",
-    "place bad -",
-  )
-  with_atlas(other_survey, () => {
-    file = index_bytes()
-
-    // The last byte before the checksum is the only run, which now covers two villages.
-    body = concat([file[4..file.size - 5], [u8(1)]])
-    scenarios.write_file("bad", concat([file[..4], body, crc.crc32(0, body).le_bytes()]))
-    expect run_command(command, input: "question,answer\napple,Ürbsi\n")
-      == refused("bad is damaged, so build it again")
   })
 }
 
@@ -629,87 +494,6 @@ test "boundaries and the maps go by types" with scenarios {
     of_onion = run_command("draw atlas -q onion --types types.csv")
     expect line_widths(of_onion) == ["6.00"]
     expect of_onion.stdout.contains(">Bölle (3)<") and not of_onion.stdout.contains("Belle")
-  })
-}
-
-test "place compares the visitor's types with the villages'" with scenarios {
-  with_types(() => {
-    visitor = "question,answer\nbutter,anke\nonion,Ziibele\ncrust,NA\n"
-    expect run_command("place atlas - --types types.csv", input: visitor) == printed([
-      "village   alike  agree  differ",
-      "Au       100.0%      2       0",
-      "Berg     100.0%      2       0",
-      "Dorf      50.0%      1       1",
-      "Feld      50.0%      1       1",
-      "Egg        0.0%      0       2",
-    ])
-  })
-}
-
-test "place warns once of a type that no village has, even if it's a village's form"
-    with scenarios {
-  with_types(() => {
-    scenarios.write_file("odd.csv", "question,form,type\nbutter,x|y,Aahe\nbutter,Aahe,Anke\n")
-    visitor = "question,answer\nbutter,x|Aahe|y\n"
-    expect run_command("place atlas - --types odd.csv --top 1", input: visitor) == warned(
-      ["no village has the type \"Aahe\" for \"butter\""],
-      ["village   alike  agree  differ", "Au       100.0%      1       0"],
-    )
-  })
-}
-
-test "where lists types, with the forms that each gathers" with scenarios {
-  with_types(() => {
-    expect run_command("where atlas onion --types types.csv") == printed([
-      "Bölle: 3 villages (Belle, Bölle, Zibölle)",
-      "  Dorf, Egg, Feld",
-      "Zibele: 3 villages (Zibele, Zibölle, Ziibele)",
-      "  Au, Berg",
-      "  Feld",
-    ])
-
-    // Berg has two of the type's forms, and no village says "anke".
-    expect run_command("where atlas butter 'Putter|Anke' --types types.csv") == printed([
-      "Putter: 1 village",
-      "  Egg",
-      "Anke: 3 villages (Anke, Aahe, Angge)",
-      "  Au, Berg, Dorf",
-    ])
-
-    for form in ["Angge", "anke", "?"] {
-      expect run_command("where atlas butter {form} --types types.csv")
-        == refused("no village has the type \"{form}\" for \"butter\"")
-    }
-  })
-}
-
-test "rows apply once, and not at all to the type that where is asked for" with scenarios {
-  with_types(() => {
-    scenarios.write_file("once.csv", "question,form,type\nbutter,Aahe,Angge\nbutter,Angge,Anke\n")
-    expect run_command("where atlas butter --types once.csv") == printed([
-      "Anke: 2 villages (Anke, Angge)",
-      "  Au, Berg",
-      "Angge: 1 village (Aahe)",
-      "  Dorf",
-      "Putter: 1 village",
-      "  Egg",
-      "Schmalz: 1 village",
-      "  Feld",
-    ])
-
-    expect run_command("where atlas butter Angge --types once.csv")
-      == printed(["Angge: 1 village (Aahe)", "  Dorf"])
-  })
-}
-
-test "where has nothing to list if every form is dropped, and no form can break a heading"
-    with scenarios {
-  with_atlas("village,latitude,longitude,q,r\nA,47,8,?,x\u{1b}y\n", () => {
-    scenarios.write_file("types.csv", "question,form,type\n,?,\nr,x\u{1b}y,T\n")
-    expect run_command("where atlas q --types types.csv")
-      == printed(["No village answered that question."])
-    expect run_command("where atlas r --types types.csv")
-      == printed(["T: 1 village (x\u{fffd}y)", "  A"])
   })
 }
 
@@ -1246,27 +1030,6 @@ test "wherever a name is given, invisible characters and spaces around it don't 
   })
 }
 
-test "an earlier version's index reads back, even if its survey would now be refused"
-    with scenarios {
-  villages =
-    ["Wil", "Wil ", "\u{ad}"].map(name => survey.Village { name, latitude: "47", longitude: "8" })
-  cells: List<Text> = ["a\u{200b}", "\u{feff}", "b,,,,\n,,,,c"]
-  columns =
-    ["q", "q "].map(question => survey.Column { question, answers: cells, cells: [0, 1, 2] })
-  given = Survey { villages, columns }
-  with_atlas(line_survey, () => {
-    scenarios.write_file("old", Index(given, [2, 0, 1]).encode())
-    expect run_command("export old") == CommandResult { stdout: given.to_csv() }
-    for row, village in villages {
-      shown = run_command("show old '{village.name}'").stdout
-      expect csv.rows(shown, ',')[1..].map(line => line[1]) == [cells[row], cells[row]]
-    }
-
-    scenarios.write_file("types.csv", run_command("forms old").stdout)
-    expect run_command("questions old --types types.csv") == run_command("questions old")
-  })
-}
-
 test "where and place don't deny a form that's in use, when it's the type that isn't"
     with scenarios {
   text = each(example_survey.utf8_lossy(), pasted_survey)
@@ -1310,14 +1073,5 @@ test "what no village is said to say, or to have as a type, is true of the surve
           == missing.map(each => warnings(["no village {verb} \"{each}\" for \"q1\""])).join("")
       }
     }
-  })
-}
-
-test "a file that isn't a whole index is refused" with scenarios {
-  with_atlas(line_survey, () => {
-    file = index_bytes()
-    scenarios.write_file("cut", file[..file.size - 1])
-    expect run_command("export cut") == refused("cut is damaged, so build it again")
-    expect run_command("export survey.csv") == refused("survey.csv isn't a dialect map index")
   })
 }
