@@ -1,4 +1,5 @@
-// These tests run the real main on a simulated machine.
+// Helpers for running the real main on a simulated machine, and reading what it prints. The tests
+// themselves are in commands/, with a file for each subject.
 import csv
 import server/scenarios { CommandResult, run_command }
 
@@ -41,12 +42,14 @@ pub fn warned(messages: [Str], lines: [Str]) -> CommandResult {
   CommandResult { ..printed(lines), stderr: warnings(messages) }
 }
 
+// Returns the width of each line on a map, from the lightest to the heaviest.
 pub fn line_widths(drawn: CommandResult) -> List<Text> {
   expect drawn.exit_code == 0
   drawn.stdout.split_text("stroke-width='").list()[1..].map(rest => copy rest.cut('\'').0)
 }
 
-// The text itself has quotes around a cell that begins with U+FEFF.
+// Returns the cells that `export` prints. Its text may differ from the survey's, since it has
+// quotes around a cell that begins with U+FEFF.
 pub fn exported_cells() -> List<List<Text>> {
   result = run_command("export atlas")
   expect result.exit_code == 0 and result.stderr == ""
