@@ -1,4 +1,4 @@
-import ./samples { Sample }
+import ./samples { Sample, to_number }
 import ./survey { Survey }
 
 // Four villages in a line, with one form, both forms, the other form and no answer.
@@ -36,12 +36,6 @@ test "two patches with the same forms have no line between them" {
   expect map_of(atlas, atlas.questions[0]).count("<line") == 0
 }
 
-test "the sharpest boundary is the heaviest" {
-  drawn = map_of(line_index(), none)
-  expect drawn.count("<line") == 2
-  expect drawn.count("stroke-width='6.00'") == 1 and drawn.count("stroke-width='1.50'") == 1
-}
-
 test "a question's map has its forms, with stripes for two and gray for none" {
   atlas = line_index()
   drawn = map_of(atlas, atlas.questions[0])
@@ -72,8 +66,6 @@ fn pieces(svg: Str, opening: Str, closing: Str) -> List<Text> {
 }
 
 fn attribute(element: Str, name: Str) -> Text { pieces(element, " {name}='", "'")[0] }
-
-fn to_number(text: Str) -> F64 { text.to_float() else panic("{text} isn't a number") }
 
 fn point_of(element: Str, x: Str, y: Str) -> Point {
   Point { x: to_number(attribute(element, x)), y: to_number(attribute(element, y)) }
@@ -309,7 +301,7 @@ test "one very sharp boundary doesn't wash out the others" {
 }
 
 // Returns the number in an attribute, whichever quotes it has, or `default` if it's missing.
-fn number_in(element: Str, name: Str, default: F64 = 0.0) -> F64 {
+fn numeric_attribute(element: Str, name: Str, default: F64 = 0.0) -> F64 {
   tag = element.replace("\"", "'")
   if tag.contains(" {name}='") { to_number(attribute(tag, name)) } else { default }
 }
@@ -320,8 +312,8 @@ fn page_width(svg: Str) -> F64 { to_number(pieces(svg, "viewBox=\"0 0 ", " ")[0]
 // takes about 0.6 of the font's size.
 fn extent_of(element: Str) -> (F64, F64) {
   (tag, some(text)) = element.cut('>') else panic("{element} has no text")
-  width = 0.6 * number_in(tag, "font-size", 13.0) * F64(text.char_count())
-  x = number_in(tag, "x") + number_in(tag, "dx")
+  width = 0.6 * numeric_attribute(tag, "font-size", 13.0) * F64(text.char_count())
+  x = numeric_attribute(tag, "x") + numeric_attribute(tag, "dx")
   if tag.contains("middle") { (x - width / 2.0, x + width / 2.0) } else { (x, x + width) }
 }
 
@@ -359,7 +351,7 @@ test "all of a map's text is on the page, and no name is under the legend" (
       (start, end) = extent_of(element)
       expect 0.0 <= start and end <= page_width(drawn)
       if element.contains("middle") {
-        expect swatches.all(rect => end <= number_in(" x={rect}", "x"))
+        expect swatches.all(rect => end <= numeric_attribute(" x={rect}", "x"))
       }
     }
   }

@@ -1,5 +1,5 @@
 import random
-import ./samples { Sample }
+import ./samples { Sample, to_number }
 
 fn villages_at(places: [(F64, F64)]) -> List<Village> {
   places.map(((north, east)) => Village { name: "v", latitude: "{north}", longitude: "{east}" })
@@ -130,8 +130,6 @@ fn plain_sites(villages: [Village]) -> List<Site> {
   latitude = distinct.sum(place => place.1) / F64(distinct.size)
   degrees.map(place => (111.195 * latitude.to_radians().cos() * place.0, 111.195 * place.1))
 }
-
-fn to_number(text: Str) -> F64 { text.to_float() else panic("{text} isn't a number") }
 
 fn km_between(a: Site, b: Site) -> F64 { (a.0 - b.0).hypot(a.1 - b.1) }
 

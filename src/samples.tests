@@ -1,4 +1,4 @@
-// Generated surveys, for the tests of several modules.
+// Generated surveys, and other helpers for the tests of several modules.
 import random
 import ./answers { Tally }
 import ./survey { Survey }
@@ -70,3 +70,5 @@ pub fn plain_tally(first: [Text], second: [Text]) -> Tally {
 pub fn cells_of(survey: Survey, row: Int) -> List<Text> {
   List.filled_by(survey.columns.size, question => cell(survey, row, question))
 }
+
+pub fn to_number(text: Str) -> F64 { text.to_float() else panic("{text} isn't a number") }

@@ -8,6 +8,8 @@ import time
 from itertools import groupby
 from xml.etree import ElementTree
 
+from listings import table, words_by_line
+
 VILLAGES, QUESTIONS = 900, 4000
 rng = random.Random(1)
 names = [f"v{row}" for row in range(VILLAGES)]
@@ -41,10 +43,6 @@ def run(*arguments, stdin="", warnings=()):
     assert (done.returncode, done.stderr) == (0, expected), done.stderr
     print(f"{arguments[0]}: {time.monotonic() - start:.3f} s")
     return done.stdout
-
-
-def table(text):
-    return [line.split() for line in text.splitlines()]
 
 
 def count_runs(order):
@@ -88,13 +86,13 @@ columns = [make_column() for _ in range(QUESTIONS)]
 cells = dict(zip(names, zip(*columns)))
 survey = write_survey()
 
-stages = table(run("build", "survey.csv", "-o", "atlas"))[:3]
+stages = words_by_line(run("build", "survey.csv", "-o", "atlas"))[:3]
 before, linked, after = (int(line[-1].replace(",", "")) for line in stages)
-chain = [int(name[1:]) for _, name in table(run("chain", "atlas"))]
+chain = [int(name[1:]) for _, name in words_by_line(run("chain", "atlas"))]
 assert sorted(chain) == list(range(VILLAGES))
 assert before == count_runs(range(VILLAGES)) and after == count_runs(chain)
 assert after < linked < before / 2
-assert sum(int(line[1]) for line in table(run("questions", "atlas"))[1:]) == after
+assert sum(int(line[1]) for line in table(run("questions", "atlas"))) == after
 assert run("export", "atlas") == survey
 
 listed = run("where", "atlas", "q7", "Förm1").replace(",", "").split()[3:]
@@ -104,10 +102,10 @@ visitor = run("show", "atlas", "v7")
 assert visitor.splitlines()[1:] == [f"q{q},{cell}" for q, cell in enumerate(cells["v7"])]
 tallies = [(name, *tally(cells["v7"], cells[name])) for name in names]
 tallies.sort(key=lambda each: (each[2] / (each[1] + each[2]), -each[1]))
-homes = table(run("place", "atlas", "-", "--top", str(VILLAGES), stdin=visitor))[1:]
+homes = table(run("place", "atlas", "-", "--top", str(VILLAGES), stdin=visitor))
 assert [(name, int(agree), int(differ)) for name, _, agree, differ in homes] == tallies
 
-boundaries = table(run("boundaries", "atlas", "--top", "100000"))[1:]
+boundaries = table(run("boundaries", "atlas", "--top", "100000"))
 assert 2 * VILLAGES < len(boundaries) < 3 * VILLAGES
 for a, b, _, _, differ, agree in boundaries:
     assert (int(agree), int(differ)) == tally(cells[a], cells[b])
@@ -155,16 +153,16 @@ write_survey()
 run("build", "survey.csv", "-o", "odd")
 every = ["--top", "100000"]
 
-homes = table(run("place", "odd", "-", *every, "--min-compared", "1", stdin=visitor))[1:]
+homes = table(run("place", "odd", "-", *every, "--min-compared", "1", stdin=visitor))
 kept, left_out = well_founded(homes, "villages")
-assert table(run("place", "odd", "-", *every, stdin=visitor, warnings=[left_out]))[1:] == kept
+assert table(run("place", "odd", "-", *every, stdin=visitor, warnings=[left_out])) == kept
 assert {line[0] for line in kept} == set(names) - set(names[::20])
 
 stray = "1 village has no neighbor: v3"
-boundaries = table(run("boundaries", "odd", *every, "--min-compared", "1", warnings=[stray]))[1:]
+boundaries = table(run("boundaries", "odd", *every, "--min-compared", "1", warnings=[stray]))
 assert len(boundaries) > 2 * VILLAGES and max(float(line[2]) for line in boundaries) < 25
 kept, left_out = well_founded(boundaries, "pairs of neighbors")
-assert table(run("boundaries", "odd", *every, warnings=[stray, left_out]))[1:] == kept
+assert table(run("boundaries", "odd", *every, warnings=[stray, left_out])) == kept
 drawn = ElementTree.fromstring(run("draw", "odd", warnings=[stray, left_out]))
 assert len(drawn.findall(".//{*}polygon")) == VILLAGES
 assert len(drawn.findall(".//{*}line")) == sum(line[4] != "0" for line in kept)
@@ -174,10 +172,10 @@ for name in ["v0", "v7", "v20", "v451", "v899"]:
     own = [[name, b if a == name else a, *rest] for a, b, *rest in boundaries if name in (a, b)]
     own.sort(key=lambda line: (-share_unlike(line), -int(line[4]), names.index(line[1])))
     chosen = ["boundaries", "odd", *every, "--village", name]
-    assert table(run(*chosen, "--min-compared", "1"))[1:] == own
+    assert table(run(*chosen, "--min-compared", "1")) == own
     kept, left_out = well_founded(own, "pairs of neighbors")
     warnings = [left_out.replace("out 1 pairs", "out 1 pair")] if kept != own else []
-    assert table(run(*chosen, warnings=warnings))[1:] == kept
+    assert table(run(*chosen, warnings=warnings)) == kept
 assert run("boundaries", "odd", "--village", "v3") == "v3 has no neighbor.\n"
 
 # Now two villages are mistyped as 0,0, where they're each other's neighbors.
@@ -187,5 +185,5 @@ run("build", "survey.csv", "-o", "split")
 split = "the map falls into 2 separate groups (see --reach)"
 run("boundaries", "split", "--min-compared", "1", warnings=[split, stray])
 run("draw", "split", "-q", "q7", warnings=[split, stray])
-assert table(run("boundaries", "split", "--village", "v5", warnings=[split]))[1][:2] == ["v5", "v6"]
+assert table(run("boundaries", "split", "--village", "v5", warnings=[split]))[0][:2] == ["v5", "v6"]
 assert run("boundaries", "split", "--village", "v3", warnings=[split]) == "v3 has no neighbor.\n"

@@ -3,6 +3,8 @@
 import os
 import subprocess
 
+from listings import table
+
 FORMS = 150_000
 
 
@@ -12,10 +14,6 @@ def run(*arguments, stdin=""):
     done = subprocess.run(command, input=stdin, capture_output=True, encoding="utf-8", timeout=20)
     assert (done.returncode, done.stderr) == (0, ""), done.stderr
     return done.stdout
-
-
-def table(text):
-    return [line.split() for line in text.splitlines()[1:]]
 
 
 def cell(letter):

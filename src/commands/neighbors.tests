@@ -3,7 +3,7 @@ import random
 import server/scenarios { CommandResult, run_command }
 import ../land { Border, Land }
 import ../main { line_widths, listed, printed, ranking, refused, warned, warnings, with_atlas }
-import ../samples { Sample }
+import ../samples { Sample, to_number }
 import ../survey { Survey }
 import ./surveys { example_survey, line_survey, slipped_survey }
 
@@ -104,7 +104,7 @@ test "a survey's only village isn't said to have no neighbor, nor are villages t
 test "two speakers in each town don't hide every boundary without a warning" with scenarios {
   given = survey.parse(example_survey.utf8_lossy())
   twins = given.villages.map(village => {
-    north = village.latitude.to_float() else panic("a latitude is a number")
+    north = to_number(village.latitude)
     survey.Village { ..village, name: "{village.name}2", latitude: (north + 0.001).to_fixed(3) }
   })
 
