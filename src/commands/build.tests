@@ -3,7 +3,7 @@ import server/scenarios { check_all_or_nothing, check_concurrent, run_command }
 import ../main { index_bytes, printed, refused, with_atlas }
 import ./surveys {
   cross_survey, line_survey, other_survey, pasted_survey, patchy_survey, slipped_survey,
-  spelled_survey,
+  spelled_survey, spreadsheet_survey,
 }
 import ./types_files { spelled_types }
 
@@ -55,6 +55,15 @@ test "the summary has the runs after each stage, and the size of the index" with
         "After chaining              18",
         "After 0 reversals           18",
         "Packed 6 villages and 4 questions into 296 bytes.",
+      ]),
+    ),
+    (
+      spreadsheet_survey,
+      printed([
+        "Runs in the survey's order  10",
+        "After chaining               8",
+        "After 0 reversals            8",
+        "Packed 4 villages and 3 questions into 210 bytes.",
       ]),
     ),
   )

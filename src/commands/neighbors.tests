@@ -5,7 +5,7 @@ import ../land { Border, Land }
 import ../main { line_widths, listed, printed, ranking, refused, warned, warnings, with_atlas }
 import ../samples { Sample, to_number }
 import ../survey { Survey }
-import ./surveys { example_survey, line_survey, slipped_survey }
+import ./surveys { example_survey, line_survey, slipped_survey, spreadsheet_survey }
 
 test "boundaries lists neighbors on the map, by how much they differ" with scenarios {
   with_atlas(line_survey, () => {
@@ -25,6 +25,15 @@ test "draw prints a map" with scenarios {
     expect run_command("draw atlas").stdout.count("<line") == 1
     expect run_command("draw atlas -q onion").stdout.contains("Zibele (2)")
     expect run_command("draw atlas -q pear") == refused("there's no question \"pear\"")
+  })
+}
+
+const apple_core_map: [u8] = embed "apple_core.svg"
+
+test "a question's map is drawn just as it's kept here" with scenarios {
+  with_atlas(spreadsheet_survey, () => {
+    expect run_command("draw atlas --question 'apple core'")
+      == CommandResult { stdout: apple_core_map.utf8_lossy() }
   })
 }
 

@@ -1,7 +1,7 @@
 // How `place` ranks the villages for a visitor, by forms and by types.
 import server/scenarios { CommandResult, run_command }
 import ../main { printed, refused, warned, with_atlas }
-import ./surveys { line_survey }
+import ./surveys { line_survey, spreadsheet_survey }
 import ./types_files { with_types }
 
 test "place ranks the villages, and a gap neither helps nor hurts" with scenarios {
@@ -56,6 +56,23 @@ test "place compares the visitor's types with the villages'" with scenarios {
       "Feld      50.0%      1       1",
       "Egg        0.0%      0       2",
     ])
+  })
+}
+
+test "a type that no village has is compared like any other" with scenarios {
+  with_atlas(spreadsheet_survey, () => {
+    scenarios.write_file("types.csv", "question;form;type\napple core;Bätzi;Bütschgi\n")
+    visitor = "question,answer\napple core,Bätzi\nonion,Belle\ncrust,Mutsch\n"
+    expect run_command("place atlas - --types types.csv", input: visitor) == warned(
+      ["no village has the type \"Belle\" for \"onion\""],
+      [
+        "village  alike  agree  differ",
+        "Cham     66.6%      2       1",
+        "Berg     50.0%      1       1",
+        "Au       33.3%      1       2",
+        "Dorf     33.3%      1       2",
+      ],
+    )
   })
 }
 

@@ -5,7 +5,7 @@ import server/scenarios { CommandResult, run_command }
 import ../index { Index }
 import ../main { index_bytes, printed, ranking, refused, with_atlas }
 import ../survey { Survey }
-import ./surveys { line_survey, other_survey }
+import ./surveys { line_survey, other_survey, spreadsheet_survey }
 
 test "export and show read the answers back" with scenarios {
   with_atlas(line_survey, () => {
@@ -13,6 +13,22 @@ test "export and show read the answers back" with scenarios {
     expect run_command("show atlas Cham")
       == printed(["question,answer", "apple,Bätzi|Bütschgi", "onion,Bölle", "snow,"])
     expect run_command("show atlas Rom") == refused("there's no village \"Rom\"")
+  })
+}
+
+test "a spreadsheet's survey reads back with commas, LF and the quotes that it then needs"
+    with scenarios {
+  with_atlas(spreadsheet_survey, () => {
+    expect run_command("export atlas") == printed([
+      "village,latitude,longitude,apple core,onion,crust",
+      "Au,47.00,8.0,Gröibschi,Zibele,Mutsch",
+      "Cham,47.20,8.0,Bätzi | Bütschgi,Bölle,Mutsch",
+      "Berg,47.10,8.0,Gröibschi,,Mutsch",
+      "Dorf,47.30,8.0,Bütschgi,Bölle,\"Gupf (old, rare)\"",
+    ])
+
+    expect run_command("show atlas Berg")
+      == printed(["question,answer", "apple core,Gröibschi", "onion,", "crust,Mutsch"])
   })
 }
 
@@ -68,6 +84,8 @@ test "a file that isn't a whole index is refused" with scenarios {
     file = index_bytes()
     scenarios.write_file("cut", file[..file.size - 1])
     expect run_command("export cut") == refused("cut is damaged, so build it again")
+    scenarios.write_file("begun", "DMAP, cut short")
+    expect run_command("chain begun") == refused("begun is damaged, so build it again")
     expect run_command("export survey.csv") == refused("survey.csv isn't a dialect map index")
   })
 }

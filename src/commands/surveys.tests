@@ -72,4 +72,14 @@ pub const pasted_survey = """
 
   """
 
+// As a Swiss spreadsheet saves it, with a byte-order mark, semicolons and CR LF.
+pub const spreadsheet_survey = """
+  \u{feff}village;latitude;longitude;apple core;onion;crust\r
+  Au;47.00;8.0;Gröibschi;Zibele;Mutsch\r
+  Cham;47.20;8.0;Bätzi | Bütschgi;Bölle;Mutsch\r
+  Berg;47.10;8.0;Gröibschi;;Mutsch\r
+  Dorf;47.30;8.0;Bütschgi;Bölle;Gupf (old, rare)\r
+
+  """
+
 pub const example_survey: [u8] = embed "../../examples/survey.csv"

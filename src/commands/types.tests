@@ -258,9 +258,11 @@ test "a bad types file is refused, with no result" with scenarios {
   with_types(() => {
     twice = "question,form,type\n,?,\nbutter,Angge,Anke\ncrust,Aahau|?,Aahau\n"
     scenarios.write_file("twice.csv", twice)
+    scenarios.write_file("noted.csv", "\nquestion,form,type,note\n")
     scenarios.write_file("latin1.csv", [u8(0xfc)])
     for (file, message) in [
       ("twice.csv", "twice.csv, line 4: line 2 already covers \"?\""),
+      ("noted.csv", "noted.csv, line 2: expected the CSV header question,form,type"),
       ("latin1.csv", "latin1.csv isn't UTF-8 text"),
       ("none.csv", "\"none.csv\": no such file or folder"),
     ] {

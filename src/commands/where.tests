@@ -1,7 +1,7 @@
 // What `where` lists, by forms and by types.
 import server/scenarios { run_command }
 import ../main { printed, refused, with_atlas }
-import ./surveys { line_survey }
+import ./surveys { line_survey, spreadsheet_survey }
 import ./types_files { with_types }
 
 test "where lists a form's villages, including those that have another too" with scenarios {
@@ -26,6 +26,13 @@ test "where takes two forms as show prints them, and lists each" with scenarios 
   with_atlas(line_survey, () => {
     expect run_command("where atlas apple 'Bätzi|Bütschgi'")
       == printed(["Bätzi: 1 village", "  Cham", "Bütschgi: 2 villages", "  Cham, Dorf"])
+  })
+}
+
+test "where lists several forms in the order that they were asked for" with scenarios {
+  with_atlas(spreadsheet_survey, () => {
+    expect run_command("where atlas 'apple core' 'Gröibschi|Bütschgi'")
+      == printed(["Gröibschi: 2 villages", "  Au, Berg", "Bütschgi: 2 villages", "  Cham, Dorf"])
   })
 }
 
