@@ -36,6 +36,16 @@ test "a mistake in the visitor's file is reported with its line" {
   expect parse_replies(atlas, "question,answer\nq0,a\nq1,\"b\n") fails Mistake { line: 3, .. }
 }
 
+test "a visitor's header may have further cells, and a wrong one is blamed on line 1" {
+  atlas = Index(samples.random_survey(1, 1, 1), [0])
+  expect parse_replies(atlas, "question,answer,note\nq0,a\n")
+    == [Reply { question: 0, forms: ["a"] }]
+  expect parse_replies(atlas, "\n\nquestion,form\n") fails Mistake {
+    line: 1,
+    message: "expected a CSV header that begins question,answer",
+  }
+}
+
 test "a visitor's answer may have a line break and any number of separators" {
   atlas = Index(samples.random_survey(1, 1, 1), [0])
   expect parse_replies(atlas, "question,answer\nq0,\"a,,\n,,b\"\n")[0].forms == ["a,,\n,,b"]

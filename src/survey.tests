@@ -76,6 +76,12 @@ test "a mistake is reported with its line" {
   expect mistake_in("{header}A,1,2,\"x,y\n").starts_with("2: ")
 }
 
+test "after blank lines, wrong headings are blamed on line 1, and wrong questions on their own" {
+  expect mistake_in("\n\nname,latitude,longitude,q\n")
+    == "1: expected a CSV header that begins village,latitude,longitude"
+  expect mistake_in("\n\nvillage,latitude,longitude\n") == "3: the survey has no questions"
+}
+
 test "a name is repeated even if its accents are encoded another way" {
   first = each("Zürich", "Zu\u{308}rich")
   second = each("Zürich", "Zu\u{308}rich")

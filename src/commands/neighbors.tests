@@ -183,6 +183,38 @@ test "a map in several groups gets one more warning, unless the reach was chosen
   })
 }
 
+// Two far-apart towns, and a village between them. C answered only one question.
+const scattered_survey = """
+  village,latitude,longitude,q,r,s
+  A,47,8.0,x,x,x
+  B,47,8.1,x,y,y
+  C,47,8.2,y,,
+  Fern,47,40,x,x,x
+  D,47,80.0,x,x,x
+  E,47,80.1,y,x,x
+
+  """
+
+test "the warnings come in one order, and each command has just its own" with scenarios {
+  groups = "the map falls into 2 separate groups (see --reach)"
+  isolated = "1 village has no neighbor: Fern"
+  left_out =
+    "left out 1 pair of neighbors with fewer than 2 questions to compare (see --min-compared)"
+  (command, expected) = each(
+    ("boundaries atlas", warnings([groups, isolated, left_out])),
+    ("boundaries atlas --reach 5", warnings([isolated, left_out])),
+    ("boundaries atlas --min-compared 2", warnings([groups, isolated])),
+    ("boundaries atlas --village B", warnings([groups, left_out])),
+    ("boundaries atlas --village Fern", warnings([groups])),
+    ("draw atlas", warnings([groups, isolated, left_out])),
+    ("draw atlas -q r", warnings([groups, isolated])),
+  )
+  with_atlas(scattered_survey, () => {
+    result = run_command(command)
+    expect result.exit_code == 0 and result.stderr == expected
+  })
+}
+
 test "--reach sets how far a village's land extends" with scenarios {
   with_atlas(slipped_survey, () => {
     expect run_command("boundaries atlas --reach 10") == warned(

@@ -272,6 +272,19 @@ test "a bad types file is refused, with no result" with scenarios {
   })
 }
 
+test "a bad types file is reported before an unknown name, but after a bad visitor's file"
+    with scenarios {
+  with_types(() => {
+    for command in ["where atlas pear", "draw atlas -q pear", "boundaries atlas --village Rom"] {
+      expect run_command("{command} --types none.csv")
+        == refused("\"none.csv\": no such file or folder")
+    }
+
+    expect run_command("place atlas - --types none.csv", input: "question,answer\npear,Bire\n")
+      == refused("standard input, line 2: there's no question \"pear\"")
+  })
+}
+
 test "the other commands don't take --types" with scenarios {
   command =
     each("build survey.csv -o atlas", "export atlas", "show atlas Au", "chain atlas", "forms atlas")
