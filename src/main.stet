@@ -12,7 +12,8 @@ import ./land { Border, Land, Reach }
 import ./placing { Reply }
 import ./reports { Unknown }
 import ./survey { Mistake, Survey }
-import ./types { Types }
+import ./terms { Terms }
+import ./types
 
 // Packs a dialect survey as runs, and answers questions from them.
 type Command =
@@ -20,14 +21,14 @@ type Command =
   | export(index: cli.File)                  // print the whole survey again, as CSV
   | show(index: cli.File, village: Text)     // print one village's answers, as CSV
   | chain(index: cli.File)                   // list the villages in the chain's order
-  | questions(index: cli.File, Grouping)     // list the questions, with their forms and runs
+  | questions(index: cli.File, ByType)       // list the questions, with their forms and runs
   | forms(index: cli.File, question: Text?)  // print a types file to edit, as CSV
   // list where a form is used, or each form
-  | where(index: cli.File, question: Text, form: Text?, Grouping)
+  | where(index: cli.File, question: Text, form: Text?, ByType)
   // list the neighbors that differ most
-  | boundaries(index: cli.File, Focus, Ranking, Neighbors, Grouping)
-  | draw(index: cli.File, Draw, Neighbors, Grouping)  // print a map of the boundaries, as SVG
-  | place(index: cli.File, answers: cli.FileOrDash, Ranking, Grouping)  // find a visitor's home
+  | boundaries(index: cli.File, Focus, Ranking, Neighbors, ByType)
+  | draw(index: cli.File, Draw, Neighbors, ByType)  // print a map of the boundaries, as SVG
+  | place(index: cli.File, answers: cli.FileOrDash, Ranking, ByType)  // find a visitor's home
 
 data Build {
   out: cli.File,  // the index to write
@@ -53,7 +54,7 @@ data Neighbors {
   reach: Reach?,  // how far a village's land extends, by default found from the villages' spacing
 }
 
-data Grouping {
+data ByType {
   types: cli.File?,  // a CSV file that groups forms into types, such as `forms` prints
 }
 
@@ -64,7 +65,7 @@ Draw is cli.Cli { question as "-q --question NAME" }
 Focus is cli.Cli { village as "--village NAME" }
 Ranking is cli.Cli
 Neighbors is cli.Cli { reach as "--reach KM" }
-Grouping is cli.Cli { types as "--types FILE" }
+ByType is cli.Cli { types as "--types FILE" }
 Build is cli.Cli { out as "-o --out INDEX" }
 
 // No other command changes a file.
@@ -203,7 +204,14 @@ fn rank_pairs(pairs: [Boundary], chosen: Positive?) -> List<Boundary> {
   boundaries.rank(pairs, min_compared(chosen, tallies, "pair of neighbors", "pairs of neighbors"))
 }
 
-fn list_boundaries(atlas: Index, focus: Focus, ranking: Ranking, reach: Reach?) -> Text {
+fn list_boundaries(
+  take stored: Index,
+  terms: Terms,
+  focus: Focus,
+  ranking: Ranking,
+  reach: Reach?,
+) -> Text {
+  atlas = terms.of_index(stored)
   if focus.village is some(name) { return list_neighbors(atlas, name, ranking, reach) }
   ranked = rank_neighbors(atlas, Land(atlas.villages, reach), atlas.questions, ranking.min_compared)
   reports.sharpest(atlas, ranked.first_items(ranking.top))
@@ -219,7 +227,8 @@ fn list_neighbors(atlas: Index, village: Str, ranking: Ranking, reach: Reach?) -
   reports.sharpest(atlas, rank_pairs(pairs, ranking.min_compared).first_items(ranking.top), row)
 }
 
-fn draw(atlas: Index, options: Draw, reach: Reach?) -> Text {
+fn draw(take stored: Index, terms: Terms, options: Draw, reach: Reach?) -> Text {
+  atlas = terms.of_index(stored)
   land = Land(atlas.villages, reach)
   if options.question is some(name) {
     asked = reports.find_question(atlas, name)
@@ -230,20 +239,12 @@ fn draw(atlas: Index, options: Draw, reach: Reach?) -> Text {
   drawing.map(atlas, land, ranked, none)
 }
 
-fn place(atlas: Index, visitor: cli.FileOrDash, ranking: Ranking, grouping: Grouping) -> Text {
-  name = visitor.file()?.text() else "standard input"
-  contents = io.reader_or_stdin(visitor.path()).read_all()
-  replies = read_text(name, contents, text => placing.parse_replies(atlas, text))
-  chosen =
-    read_types(atlas, grouping) else return list_homes(atlas, replies, ranking, by_type: false)
-  regrouped = replies.map(reply => reply.regrouped(atlas, chosen))
-  list_homes(atlas.regrouped(chosen), regrouped, ranking, by_type: true)
-}
-
-fn list_homes(atlas: Index, replies: [Reply], ranking: Ranking, by_type: Bool) -> Text {
+fn place(take stored: Index, terms: Terms, take given: List<Reply>, ranking: Ranking) -> Text {
+  replies = terms.of_replies(stored, given)
+  atlas = terms.of_index(stored)
   for reply in replies {
     for form in placing.unheard_forms(atlas, reply) {
-      warn(reports.unheard(form, atlas.questions[reply.question].name, is_type: by_type))
+      warn(terms.unheard(form, atlas.questions[reply.question].name))
     }
   }
 
@@ -255,29 +256,23 @@ fn list_homes(atlas: Index, replies: [Reply], ranking: Ranking, by_type: Bool) -
 // Runs are unpacked as they're needed, so `query` can find damage too.
 fn ask(
   file: cli.File,
-  query: fn(Index) -> Text fails Unreadable | Unknown | Refusal | io.Error,
+  query: fn(take Index) -> Text fails Unreadable | Unknown | Refusal | io.Error,
 ) -> Text {
   query(index.decode(io.read(file.path()))) catch Unreadable(reason) {
     fail Refusal { message: "{file.text()} {reason.message}" }
   }
 }
 
-fn read_types(atlas: Index, grouping: Grouping) -> Types? {
-  file = try grouping.types
+fn read_terms(atlas: Index, by_type: ByType) -> Terms {
+  file = by_type.types else return :forms
   questions = atlas.questions.map(question => question.name)
-  read_text(file.text(), io.read(file.path()), text => types.parse(questions, text))
+  :types(read_text(file.text(), io.read(file.path()), text => types.parse(questions, text)))
 }
 
-// With --types, `query` gets an index that has types in place of forms.
-fn ask_by_type(
-  file: cli.File,
-  grouping: Grouping,
-  query: fn(Index) -> Text fails Unreadable | Unknown | Refusal | io.Error,
-) -> Text {
-  ask(file, atlas => {
-    chosen = read_types(atlas, grouping) else return query(atlas)
-    query(atlas.regrouped(chosen))
-  })
+fn read_replies(atlas: Index, visitor: cli.FileOrDash) -> List<Reply> {
+  name = visitor.file()?.text() else "standard input"
+  contents = io.reader_or_stdin(visitor.path()).read_all()
+  read_text(name, contents, text => placing.parse_replies(atlas, text))
 }
 
 // Returns what to print.
@@ -287,16 +282,21 @@ fn run(command: Command) -> Text {
     :export(file) => ask(file, atlas => atlas.to_survey().to_csv())
     :show(file, village) => ask(file, atlas => reports.village_answers(atlas, village))
     :chain(file) => ask(file, atlas => reports.village_order(atlas))
-    :questions(file, grouping) => ask_by_type(file, grouping, atlas => reports.questions(atlas))
+    :questions(file, by_type) =>
+      ask(file, atlas => reports.questions(atlas, read_terms(atlas, by_type)))
     :forms(file, question) => ask(file, atlas => reports.starter_types(atlas, question))
-    :where(file, question, form, grouping) =>
-      ask(file, atlas => reports.where_used(atlas, question, form, read_types(atlas, grouping)))
-    :boundaries(file, focus, ranking, neighbors, grouping) =>
-      ask_by_type(file, grouping, atlas => list_boundaries(atlas, focus, ranking, neighbors.reach))
-    :draw(file, options, neighbors, grouping) =>
-      ask_by_type(file, grouping, atlas => draw(atlas, options, neighbors.reach))
-    :place(file, visitor, ranking, grouping) =>
-      ask(file, atlas => place(atlas, visitor, ranking, grouping))
+    :where(file, question, form, by_type) =>
+      ask(file, atlas => reports.where_used(atlas, read_terms(atlas, by_type), question, form))
+    :boundaries(file, focus, ranking, neighbors, by_type) => ask(file, atlas => {
+      list_boundaries(atlas, read_terms(atlas, by_type), focus, ranking, neighbors.reach)
+    })
+    :draw(file, options, neighbors, by_type) =>
+      ask(file, atlas => draw(atlas, read_terms(atlas, by_type), options, neighbors.reach))
+    :place(file, visitor, ranking, by_type) => ask(file, atlas => {
+      // A mistake in the visitor's file is reported before one in the types file.
+      replies = read_replies(atlas, visitor)
+      place(atlas, read_terms(atlas, by_type), replies, ranking)
+    })
   }
 }
 

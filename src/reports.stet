@@ -10,7 +10,8 @@ import ./names { Names }
 import ./placing { Match }
 import ./spelling
 import ./survey { Survey }
-import ./types { Types }
+import ./terms { Terms }
+import ./types
 import ./usage { Usage }
 
 const max_isolated_names = 10
@@ -52,7 +53,8 @@ pub fn village_answers(atlas: Index, village: Str) -> Text {
   writer.take_text()
 }
 
-pub fn questions(atlas: Index) -> Text {
+pub fn questions(take stored: Index, terms: Terms) -> Text {
+  atlas = terms.of_index(stored)
   var lines: List<List<Text>> = [["question", "runs", "forms"]]
   for question in atlas.questions {
     forms = usage.of_question(atlas, question).map(used => used.form)
@@ -87,36 +89,29 @@ pub fn find_question(atlas: Index, name: Str) -> read Question {
   atlas.questions[number]
 }
 
-// The form may be several, as in a cell. Without one, it lists them all. If types are chosen, it's
-// a type, and isn't itself regrouped.
-pub fn where_used(atlas: Index, question: Str, form: Str?, chosen: Types? = none) -> Text {
+// The form may be several, as in a cell. Without one, it lists them all. It's already in the
+// query's terms, so a type isn't itself regrouped.
+pub fn where_used(atlas: Index, terms: Terms, question: Str, form: Str?) -> Text {
   asked = find_question(atlas, question)
-  var usages = usage.of_question(atlas, asked)
-  var forms = List<Text>()
-  if chosen is some(grouping) {
-    forms = usages.map(used => used.form)
-    usages = usage.of_question(atlas, asked.regrouped(grouping))
-  }
-
+  var usages = usage.of_question(atlas, terms.of_question(asked))
   if form is some(cell) {
-    usages = named_in(cell, usages, asked.name, is_type: chosen is not none)
+    usages = named_in(cell, usages) catch unused {
+      fail Unknown { message: terms.unheard(unused.form, asked.name) }
+    }
   }
 
   if usages.is_empty() { return "No village answered that question.\n" }
-  gathered = chosen?.gather(asked.name, forms, usages.map(used => used.form)) else Map()
+  gathered = terms.gathered(atlas, asked, usages)
   usages.map(used => usage_lines(atlas, used, gathered.get(used.form) else [])).join("")
 }
 
-// Picks out the usage of each of the cell's forms.
-fn named_in(cell: Str, usages: [Usage], question: Str, is_type: Bool) -> List<Usage> {
-  if not answers.is_answered(cell) {
-    fail Unknown { message: unheard(spelling.without_invisible(cell), question, is_type) }
-  }
+type Unused { form: Text }
 
+// Picks out the usage of each of the cell's forms.
+fn named_in(cell: Str, usages: [Usage]) -> List<Usage> fails Unused {
+  if not answers.is_answered(cell) { fail Unused { form: spelling.without_invisible(cell) } }
   by_form = Map.of(usages, used => (used.form, used))
-  answers.forms_in(cell).map(wanted => {
-    by_form.get(wanted) else fail Unknown { message: unheard(wanted, question, is_type) }
-  })
+  answers.forms_in(cell).map(form => by_form.get(form) else fail Unused { form })
 }
 
 // A heading, and then a line for each stretch of the chain. For a type, `gathered` has its forms.
@@ -130,12 +125,6 @@ fn usage_lines(atlas: Index, used: Usage, gathered: [Text]) -> Text {
   }
 
   lines
-}
-
-// A type that no village has may still be a form that some do say.
-pub fn unheard(form: Str, question: Str, is_type: Bool) -> Text {
-  verb = if is_type { "has the type" } else { "says" }
-  "no village {verb} \"{form}\" for \"{question}\""
 }
 
 // `results` is a count with its noun, such as "2 villages".
