@@ -3,6 +3,7 @@ import parallel
 import ./answers { Tally }
 import ./index { Index, Question }
 import ./land { Border }
+import ./ranking
 import ./runs { Finder }
 
 // The questions are split into this many parts, for the cores to share.
@@ -158,21 +159,7 @@ pub fn rank(boundaries: [Boundary], min_compared: Int) -> List<Boundary> {
 
   claim result.sorted((a, b) => answers.is_sharper(a.tally, b.tally))
 
-  var ranked = boundaries.filter(boundary => boundary.tally.compared() >= min_compared)
-  prove every a in ranked {
-    every b in ranked {
-      every c in ranked {
-        not answers.is_sharper(a.tally, c.tally)
-          or answers.is_sharper(a.tally, b.tally)
-          or answers.is_sharper(b.tally, c.tally)
-      }
-    }
-  } by {
-    answers.tallies_are_ordered(a.tally, b.tally, c.tally)
-  }
-
-  ranked.sort_with((a, b) => a.tally.differs_more(b.tally))
-  ranked
+  ranking.rank(boundaries, each => each.tally, :sharpest_first, min_compared)
 }
 
 // The rest of this file is only for the proofs.

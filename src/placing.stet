@@ -3,6 +3,7 @@ import csv
 import ./answers { Tally, Verdict }
 import ./index { Index, Question }
 import ./names { Names }
+import ./ranking
 import ./runs { Run }
 import ./survey { Mistake }
 import ./types { Types }
@@ -72,21 +73,7 @@ pub fn rank(matches: [Match], min_compared: Int) -> List<Match> {
 
   claim result.sorted((a, b) => answers.is_closer(a.tally, b.tally))
 
-  var ranked = matches.filter(each => each.tally.compared() >= min_compared)
-  prove every a in ranked {
-    every b in ranked {
-      every c in ranked {
-        not answers.is_closer(a.tally, c.tally)
-          or answers.is_closer(a.tally, b.tally)
-          or answers.is_closer(b.tally, c.tally)
-      }
-    }
-  } by {
-    answers.tallies_are_ordered(a.tally, b.tally, c.tally)
-  }
-
-  ranked.sort_with((a, b) => a.tally.agrees_more(b.tally))
-  ranked
+  ranking.rank(matches, each => each.tally, :closest_first, min_compared)
 }
 
 // A run takes two steps however long it is: its verdict is counted where it starts, and taken back
