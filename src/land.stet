@@ -42,7 +42,7 @@ pub data Corner { point: Point, across: Size? }
 pub data Border { a: Size, b: Size, km: F64, wall: (Point, Point)? } where a < b
 
 // `plot_of` has the number of each row's plot.
-pub data Land { reach: F64, is_reach_chosen: Bool, plots: List<Plot>, plot_of: List<Size> }
+pub data Land { reach: F64, plots: List<Plot>, plot_of: List<Size> }
 
 fn Point.minus(self, other: Point) -> Point { Point { x: @x - other.x, y: @y - other.y } }
 fn Point.dot(self, other: Point) -> F64 { @x * other.x + @y * other.y }
@@ -75,7 +75,7 @@ pub fn Land.new(villages: [Village], chosen_reach: Reach? = none) -> Land {
     for row in plot.rows { plot_of[row] = number }
   }
 
-  Land { reach, is_reach_chosen: chosen_reach is not none, plots, plot_of }
+  Land { reach, plots, plot_of }
 }
 
 fn to_steps(text: Str) -> Int {

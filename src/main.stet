@@ -2,14 +2,14 @@
 import cli
 import io
 import system
-import ./answers { Tally }
-import ./boundaries { Boundary }
 import ./chain
 import ./distances { Distances }
 import ./drawing
-import ./index { Index, Question, Unreadable }
-import ./land { Border, Land, Reach }
+import ./index { Index, Unreadable }
+import ./land { Reach }
+import ./neighbors { Findings, Scope }
 import ./placing { Reply }
+import ./ranking { Cutoff }
 import ./reports { Unknown }
 import ./survey { Mistake, Survey }
 import ./terms { Terms }
@@ -26,8 +26,8 @@ type Command =
   // list where a form is used, or each form
   | where(index: cli.File, question: Text, form: Text?, ByType)
   // list the neighbors that differ most
-  | boundaries(index: cli.File, Focus, Ranking, Neighbors, ByType)
-  | draw(index: cli.File, Draw, Neighbors, ByType)  // print a map of the boundaries, as SVG
+  | boundaries(index: cli.File, Focus, Ranking, Extent, ByType)
+  | draw(index: cli.File, Draw, Extent, ByType)  // print a map of the boundaries, as SVG
   | place(index: cli.File, answers: cli.FileOrDash, Ranking, ByType)  // find a visitor's home
 
 data Build {
@@ -50,7 +50,7 @@ data Ranking {
   min_compared: Positive?,
 }
 
-data Neighbors {
+data Extent {
   reach: Reach?,  // how far a village's land extends, by default found from the villages' spacing
 }
 
@@ -64,7 +64,7 @@ Command is cli.Cli
 Draw is cli.Cli { question as "-q --question NAME" }
 Focus is cli.Cli { village as "--village NAME" }
 Ranking is cli.Cli
-Neighbors is cli.Cli { reach as "--reach KM" }
+Extent is cli.Cli { reach as "--reach KM" }
 ByType is cli.Cli { types as "--types FILE" }
 Build is cli.Cli { out as "-o --out INDEX" }
 
@@ -164,82 +164,36 @@ fn warn(message: Str) {
   Log.line("dialectmap: warning: {system.unquoted_line(message)}")
 }
 
-// Returns the user's choice, or else the default for these results, and says what that leaves out.
-fn min_compared(chosen: Positive?, tallies: [Tally], singular: Str, plural: Str) -> Int {
-  if chosen is some(least) { return least }
-  least = answers.default_min_compared(tallies)
-  left_out = tallies.count(tally => 0 < tally.compared() < least)
-  if left_out > 0 {
-    warn(reports.left_out(left_out.with_noun(singular, plural), least))
-  }
-
-  least
-}
-
-fn warn_of_groups(land: Land, borders: [Border]) {
-  if land.is_reach_chosen { return }
-  count = land.group_count(borders)
-  if count > 1 { warn(reports.separate_groups(count)) }
-}
-
-// Warns of separate groups and of villages with no neighbor, once the runs are known to be
-// readable. `chosen` is the value of --min-compared.
-fn rank_neighbors(
-  atlas: Index,
-  land: Land,
-  questions: [Question],
-  chosen: Positive?,
-) -> List<Boundary> {
-  borders = land.borders()
-  all = boundaries.measure(atlas, borders, questions)
-  warn_of_groups(land, borders)
-  isolated = land.isolated_rows(borders)
-  if atlas.villages.size > 1 and not isolated.is_empty() { warn(reports.isolated(atlas, isolated)) }
-  rank_pairs(all, chosen)
-}
-
-// The default for --min-compared, and its warning, go by just these pairs.
-fn rank_pairs(pairs: [Boundary], chosen: Positive?) -> List<Boundary> {
-  tallies = pairs.map(each => each.tally)
-  boundaries.rank(pairs, min_compared(chosen, tallies, "pair of neighbors", "pairs of neighbors"))
+fn find_neighbors(atlas: Index, scope: Scope, reach: Reach?, min_compared: Positive?) -> Findings {
+  found = neighbors.find(atlas, scope, reach, min_compared)
+  for warning in found.warnings { warn(warning) }
+  found
 }
 
 fn list_boundaries(
   take stored: Index,
   terms: Terms,
   focus: Focus,
-  ranking: Ranking,
+  options: Ranking,
   reach: Reach?,
 ) -> Text {
   atlas = terms.of_index(stored)
-  if focus.village is some(name) { return list_neighbors(atlas, name, ranking, reach) }
-  ranked = rank_neighbors(atlas, Land(atlas.villages, reach), atlas.questions, ranking.min_compared)
-  reports.sharpest(atlas, ranked.first_items(ranking.top))
-}
-
-fn list_neighbors(atlas: Index, village: Str, ranking: Ranking, reach: Reach?) -> Text {
-  row = reports.find_village(atlas, village)
-  land = Land(atlas.villages, reach)
-  borders = land.borders()
-  pairs = boundaries.of_village(atlas, borders, row)
-  warn_of_groups(land, borders)
-  if pairs.is_empty() { return reports.no_neighbor(atlas, row) }
-  reports.sharpest(atlas, rank_pairs(pairs, ranking.min_compared).first_items(ranking.top), row)
+  village = focus.village.map(name => reports.find_village(atlas, name))
+  scope: Scope = if village is some(row) { :one_village(row) } else { :whole_map }
+  found = find_neighbors(atlas, scope, reach, options.min_compared)
+  if village is some(row) and not found.has_pairs { return reports.no_neighbor(atlas, row) }
+  reports.sharpest(atlas, found.ranked.first_items(options.top), village)
 }
 
 fn draw(take stored: Index, terms: Terms, options: Draw, reach: Reach?) -> Text {
   atlas = terms.of_index(stored)
-  land = Land(atlas.villages, reach)
-  if options.question is some(name) {
-    asked = reports.find_question(atlas, name)
-    return drawing.map(atlas, land, rank_neighbors(atlas, land, [asked], chosen: 1), asked)
-  }
-
-  ranked = rank_neighbors(atlas, land, atlas.questions, options.min_compared)
-  drawing.map(atlas, land, ranked, none)
+  question = options.question.map(name => copy reports.find_question(atlas, name))
+  scope: Scope = if question is some(asked) { :one_question(asked) } else { :whole_map }
+  found = find_neighbors(atlas, scope, reach, options.min_compared)
+  drawing.map(atlas, found.land, found.ranked, question)
 }
 
-fn place(take stored: Index, terms: Terms, take given: List<Reply>, ranking: Ranking) -> Text {
+fn place(take stored: Index, terms: Terms, take given: List<Reply>, options: Ranking) -> Text {
   replies = terms.of_replies(stored, given)
   atlas = terms.of_index(stored)
   for reply in replies {
@@ -249,8 +203,9 @@ fn place(take stored: Index, terms: Terms, take given: List<Reply>, ranking: Ran
   }
 
   all = placing.measure(atlas, replies)
-  least = min_compared(ranking.min_compared, all.map(each => each.tally), "village", "villages")
-  reports.homes(atlas, placing.rank(all, least).first_items(ranking.top))
+  cutoff = Cutoff(options.min_compared, all.map(each => each.tally))
+  if reports.left_out(cutoff, "village", "villages") is some(warning) { warn(warning) }
+  reports.homes(atlas, placing.rank(all, cutoff.min_compared).first_items(options.top))
 }
 
 // Runs are unpacked as they're needed, so `query` can find damage too.
@@ -287,15 +242,15 @@ fn run(command: Command) -> Text {
     :forms(file, question) => ask(file, atlas => reports.starter_types(atlas, question))
     :where(file, question, form, by_type) =>
       ask(file, atlas => reports.where_used(atlas, read_terms(atlas, by_type), question, form))
-    :boundaries(file, focus, ranking, neighbors, by_type) => ask(file, atlas => {
-      list_boundaries(atlas, read_terms(atlas, by_type), focus, ranking, neighbors.reach)
+    :boundaries(file, focus, options, extent, by_type) => ask(file, atlas => {
+      list_boundaries(atlas, read_terms(atlas, by_type), focus, options, extent.reach)
     })
-    :draw(file, options, neighbors, by_type) =>
-      ask(file, atlas => draw(atlas, read_terms(atlas, by_type), options, neighbors.reach))
-    :place(file, visitor, ranking, by_type) => ask(file, atlas => {
+    :draw(file, options, extent, by_type) =>
+      ask(file, atlas => draw(atlas, read_terms(atlas, by_type), options, extent.reach))
+    :place(file, visitor, options, by_type) => ask(file, atlas => {
       // A mistake in the visitor's file is reported before one in the types file.
       replies = read_replies(atlas, visitor)
-      place(atlas, read_terms(atlas, by_type), replies, ranking)
+      place(atlas, read_terms(atlas, by_type), replies, options)
     })
   }
 }

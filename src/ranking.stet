@@ -4,6 +4,18 @@ import ./answers { Tally }
 
 pub type Order = closest_first | sharpest_first
 
+// How many questions a result has to rest on. `left_out` is the number of results that the user
+// should be told are missing.
+pub data Cutoff { min_compared: Int, left_out: Int }
+
+// Takes the user's --min-compared, or else the default for these results. The user is told only of
+// what the default leaves out, and not of results that have nothing to compare.
+pub fn Cutoff.new(given: Int?, tallies: [Tally]) -> Cutoff {
+  if given is some(min_compared) { return Cutoff { min_compared, left_out: 0 } }
+  default = answers.default_min_compared(tallies)
+  Cutoff { min_compared: default, left_out: tallies.count(tally => 0 < tally.compared() < default) }
+}
+
 // Lists the results that rest on at least `min_compared` questions. Full ties keep their order.
 pub fn rank<T: Copy>(
   results: [T],

@@ -8,6 +8,7 @@ import ./chain { Chain }
 import ./index { Index, Question }
 import ./names { Names }
 import ./placing { Match }
+import ./ranking { Cutoff }
 import ./spelling
 import ./survey { Survey }
 import ./terms { Terms }
@@ -127,9 +128,11 @@ fn usage_lines(atlas: Index, used: Usage, gathered: [Text]) -> Text {
   lines
 }
 
-// `results` is a count with its noun, such as "2 villages".
-pub fn left_out(results: Str, min_compared: Int) -> Text {
-  "left out {results} with fewer than {min_compared.with_commas()} questions to compare"
+// Returns a warning, if the cutoff calls for one. The nouns say what was left out.
+pub fn left_out(cutoff: Cutoff, singular: Str, plural: Str) -> Text? {
+  if cutoff.left_out == 0 { return none }
+  results = cutoff.left_out.with_noun(singular, plural)
+  "left out {results} with fewer than {cutoff.min_compared.with_commas()} questions to compare"
     + " (see --min-compared)"
 }
 
