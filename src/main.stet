@@ -3,6 +3,7 @@ import cli
 import io
 import system
 import ./chain
+import ./csv_file { Mistake }
 import ./distances { Distances }
 import ./drawing
 import ./index { Index, Unreadable }
@@ -11,7 +12,7 @@ import ./neighbors { Findings, Scope }
 import ./placing { Reply }
 import ./ranking { Cutoff }
 import ./reports { Unknown }
-import ./survey { Mistake, Survey }
+import ./survey { Survey }
 import ./terms { Terms }
 import ./types
 

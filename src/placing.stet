@@ -1,11 +1,10 @@
 // Ranks the villages by how much they sound like a visitor.
-import csv
 import ./answers { Tally, Verdict }
+import ./csv_file { Mistake }
 import ./index { Index, Question }
 import ./names { Names }
 import ./ranking
 import ./runs { Run }
-import ./survey { Mistake }
 import ./types { Types }
 
 const headings: List<Text> = ["question", "answer"]
@@ -15,13 +14,13 @@ pub data Reply { question: Size, forms: List<Text> }
 
 pub data Match { row: Size, tally: Tally }
 
-// Reads a CSV file with a row for each question that the visitor was asked.
+// Reads a CSV file with a row for each question that the visitor was asked. The header's further
+// cells are ignored, but a row can't have any.
 pub fn parse_replies(atlas: Index, text: Str) -> List<Reply> fails Mistake {
   questions = Names(atlas.questions.map(question => question.name))
-  var reader = csv.reader(text, survey.separator_for(text, headings))
-  _ = reader.next() catch e { fail Mistake.of(e) }
+  var reader = csv_file.open(text, headings, :may_have_more)
   var replies = List<Reply>(), seen = Set<Size>()
-  while reader.next() catch e { fail Mistake.of(e) } {
+  while csv_file.next_row(edit reader) {
     line = reader.line
     [name, cell] = reader.row
       else fail Mistake { line, message: "expected a question and an answer" }

@@ -1,4 +1,5 @@
 import ./samples { Sample }
+import ./survey
 
 type MinCompared = Int where 1 <= it <= 3
 

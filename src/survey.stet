@@ -1,10 +1,10 @@
 // Reads a survey: a CSV file with a row for each village and a column for each question.
 import csv
+import ./csv_file { Mistake, line_breaks }
 import ./names
 import ./runs { AnswerId }
 
 const village_headings: List<Text> = ["village", "latitude", "longitude"]
-const line_breaks = ascii_set("\r\n")
 const any_separator = ascii_set(",;\t")
 
 // The coordinates are kept as they were written, so that they read back exactly too.
@@ -20,43 +20,20 @@ pub data Column { question: Text, answers: List<Text>, cells: List<AnswerId> }
 pub data Survey { villages: List<Village>, columns: List<Column> }
   where every column in columns { column.cells.size == villages.size }
 
-// A mistake in a file that the user wrote.
-pub data Mistake { line: Int, message: Text }
-
-pub fn Mistake.of(error: csv.ParseError) -> Mistake {
-  Mistake { line: error.line, message: "{error.kind.message()}" }
-}
-
 fn is_degrees(text: Str, limit: F64) -> Bool {
   text.to_float() is some(degrees) and degrees.abs() <= limit
 }
 
-// Returns the separator with which the text's first row begins with these headings. Swiss
-// spreadsheets write semicolons. A mistake after the headings is left for the CSV reader to
-// describe.
-pub fn separator_for(text: Str, headings: [Text]) -> csv.Separator {
-  separators: [csv.Separator; 3] = [',', ';', '\t']
-  rows = text.trim_prefix("\u{feff}").trim_chars(line_breaks)
-  header = rows[..rows.find_in(line_breaks) else rows.size]
-  for separator in separators {
-    cells = header.split(separator).list().first_items(headings.size).map(unquoted)
-    if cells == headings { return separator }
-  }
-
-  fail Mistake { line: 1, message: "expected a CSV header that begins {headings.join(",")}" }
-}
-
-fn unquoted(cell: Str) -> Text { cell.strip_prefix("\"")?.strip_suffix("\"") else cell }
-
 pub fn parse(text: Str) -> Survey fails Mistake {
-  var reader = csv.reader(text, separator_for(text, village_headings))
-  _ = reader.next() catch e { fail Mistake.of(e) }
+  var reader = csv_file.open(text, village_headings, :may_have_more)
   questions = copy reader.row[village_headings.size..]
   check_questions(questions, reader.line)
 
   var villages = List<Village>(), seen = Set<Text>()
   var drafts = List.filled(questions.size, Draft {}), batch = Batch {}
-  while reader.next() catch e { fail Mistake.of(e) } {
+  while csv_file.next_row(edit reader) {
+    // Rows that a stray quote has joined may also have the wrong number of cells. So this comes
+    // before `parse_village`, which would blame that and hide the cause.
     check_quotes(reader.row, questions.size, reader.line)
     village = parse_village(reader.row, questions.size, reader.line)
     if not seen.add(names.key(village.name)) {
@@ -131,6 +108,8 @@ fn check_questions(questions: [Text], line: Int) {
 fn check_quotes(row: [Text], question_count: Int, line: Int) {
   header_separators = village_headings.size + question_count - 1
   for cell in row.slice(village_headings.size, row.size) else [] {
+    // A shorter cell has no room for that many separators and a line break. Nearly every cell is
+    // that short, so this saves searching them.
     if cell.size <= header_separators or cell.find_in(line_breaks) is none { continue }
     if cell.bytes.count(byte => any_separator.has(byte)) >= header_separators {
       fail Mistake {

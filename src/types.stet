@@ -1,8 +1,7 @@
 // Reads a types file, which says which types a question's forms count as.
-import csv
 import ./answers
+import ./csv_file { Mistake }
 import ./names { Names }
-import ./survey { Mistake }
 
 pub const headings: List<Text> = ["question", "form", "type"]
 
@@ -26,8 +25,8 @@ pub type Types {
 // `questions` has the names of the index's questions.
 pub fn parse(questions: [Text], text: Str) -> Types fails Mistake {
   numbers = Names(questions)
-  var reader = after_header(text), types = Types {}
-  while reader.next() catch e { fail Mistake.of(e) } {
+  var reader = csv_file.open(text, headings, :exact), types = Types {}
+  while csv_file.next_row(edit reader) {
     line = reader.line
     [name, form_cell, type_cell] = reader.row
       else fail Mistake { line, message: "expected a question, a form and a type" }
@@ -44,19 +43,6 @@ pub fn parse(questions: [Text], text: Str) -> Types fails Mistake {
   }
 
   types
-}
-
-fn after_header(text: Str) -> csv.Reader fails Mistake {
-  separator = survey.separator_for(text, headings) catch _ { fail wrong_header(text) }
-  var reader = csv.reader(text, separator)
-  _ = reader.next() catch e { fail Mistake.of(e) }
-  if reader.row != headings { fail wrong_header(text) }
-  reader
-}
-
-fn wrong_header(text: Str) -> Mistake {
-  blank_lines = text.trim_prefix("\u{feff}").lines().find_where(line => not line.is_empty()) else 0
-  Mistake { line: blank_lines + 1, message: "expected the CSV header {headings.join(",")}" }
 }
 
 // Without a question, the row is for every question.
