@@ -9,6 +9,7 @@ import bytes { Bytes }
 import crc
 import parallel
 import ./answers
+import ./names { Names, Unknown }
 import ./runs { Run }
 import ./survey { Column, Survey, Village }
 import ./types { Types }
@@ -82,6 +83,17 @@ pub fn decode(file: [u8]) -> Index fails Unreadable {
   if rest.le32(body.size) != crc.crc32(0, body) { fail :damaged }
   bytes.try_decode<Index>(body) else fail :damaged
 }
+
+// Returns the village's row.
+pub fn Index.find_village(self, name: Str) -> Size fails Unknown {
+  Names(:village, @villages.map(village => village.name)).find(name)
+}
+
+pub fn Index.find_question(self, name: Str) -> read Question fails Unknown {
+  @questions[Names(:question, @question_names()).find(name)]
+}
+
+pub fn Index.question_names(self) -> List<Text> { @questions.map(question => question.name) }
 
 pub fn Index.runs_of(self, question: Question) -> List<Run> fails Unreadable {
   claim succeeds == @can_read(question)

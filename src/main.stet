@@ -8,10 +8,11 @@ import ./distances { Distances }
 import ./drawing
 import ./index { Index, Unreadable }
 import ./land { Reach }
+import ./names { Unknown }
 import ./neighbors { Findings, Scope }
 import ./placing { Reply }
 import ./ranking { Cutoff }
-import ./reports { Unknown }
+import ./reports
 import ./survey { Survey }
 import ./terms { Terms }
 import ./types
@@ -179,7 +180,7 @@ fn list_boundaries(
   reach: Reach?,
 ) -> Text {
   atlas = terms.of_index(stored)
-  village = focus.village.map(name => reports.find_village(atlas, name))
+  village = focus.village.map(name => atlas.find_village(name))
   scope: Scope = if village is some(row) { :one_village(row) } else { :whole_map }
   found = find_neighbors(atlas, scope, reach, options.min_compared)
   if village is some(row) and not found.has_pairs { return reports.no_neighbor(atlas, row) }
@@ -188,7 +189,7 @@ fn list_boundaries(
 
 fn draw(take stored: Index, terms: Terms, options: Draw, reach: Reach?) -> Text {
   atlas = terms.of_index(stored)
-  question = options.question.map(name => copy reports.find_question(atlas, name))
+  question = options.question.map(name => copy atlas.find_question(name))
   scope: Scope = if question is some(asked) { :one_question(asked) } else { :whole_map }
   found = find_neighbors(atlas, scope, reach, options.min_compared)
   drawing.map(atlas, found.land, found.ranked, question)
@@ -221,7 +222,7 @@ fn ask(
 
 fn read_terms(atlas: Index, by_type: ByType) -> Terms {
   file = by_type.types else return :forms
-  questions = atlas.questions.map(question => question.name)
+  questions = atlas.question_names()
   :types(read_text(file.text(), io.read(file.path()), text => types.parse(questions, text)))
 }
 

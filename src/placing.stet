@@ -7,7 +7,7 @@ import ./ranking
 import ./runs { Run }
 import ./types { Types }
 
-const headings: List<Text> = ["question", "answer"]
+pub const headings: List<Text> = ["question", "answer"]
 
 // What the visitor says for the index's question with this number.
 pub data Reply { question: Size, forms: List<Text> }
@@ -17,15 +17,14 @@ pub data Match { row: Size, tally: Tally }
 // Reads a CSV file with a row for each question that the visitor was asked. The header's further
 // cells are ignored, but a row can't have any.
 pub fn parse_replies(atlas: Index, text: Str) -> List<Reply> fails Mistake {
-  questions = Names(atlas.questions.map(question => question.name))
+  questions = Names(:question, atlas.question_names())
   var reader = csv_file.open(text, headings, :may_have_more)
   var replies = List<Reply>(), seen = Set<Size>()
   while csv_file.next_row(edit reader) {
     line = reader.line
     [name, cell] = reader.row
       else fail Mistake { line, message: "expected a question and an answer" }
-    question = questions.find(name)
-      else fail Mistake { line, message: "there's no question \"{name}\"" }
+    question = questions.find_on_line(name, line)
     if seen.has(question) { fail Mistake { line, message: "\"{name}\" is there twice" } }
     seen.add(question)
     replies.push(Reply { question, forms: answers.forms_in(cell) })

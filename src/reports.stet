@@ -6,7 +6,7 @@ import ./answers
 import ./boundaries { Boundary }
 import ./chain { Chain }
 import ./index { Index, Question }
-import ./names { Names }
+import ./names { Unknown }
 import ./placing { Match }
 import ./ranking { Cutoff }
 import ./spelling
@@ -16,9 +16,6 @@ import ./types
 import ./usage { Usage }
 
 const max_isolated_names = 10
-
-// The user named something that the index doesn't have.
-pub data Unknown { message: Text }
 
 pub fn built(given: Survey, arranged: Chain, file_size: Size) -> Text {
   villages = given.villages.size.with_noun("village", "villages")
@@ -40,16 +37,11 @@ pub fn village_order(atlas: Index) -> Text {
   unicode.format_table(lines, [:right])
 }
 
-// Returns the village's row in the survey.
-pub fn find_village(atlas: Index, name: Str) -> Size {
-  Names(atlas.villages.map(village => village.name)).find(name)
-    else fail Unknown { message: "there's no village \"{name}\"" }
-}
-
+// It's a visitor's file, so that `place` can read it.
 pub fn village_answers(atlas: Index, village: Str) -> Text {
-  row = find_village(atlas, village)
+  row = atlas.find_village(village)
   var writer = csv.Writer.for_programs(',', line_ending: :lf)
-  writer.write_row(["question", "answer"])
+  writer.write_row(placing.headings)
   for at, answer in atlas.answers_of(row) { writer.write_row([atlas.questions[at].name, answer]) }
   writer.take_text()
 }
@@ -70,7 +62,7 @@ pub fn starter_types(atlas: Index, only: Str?) -> Text {
   var writer = csv.Writer.for_programs(',', line_ending: :lf)
   writer.write_row(types.headings)
   if only is some(name) {
-    write_forms(edit writer, atlas, find_question(atlas, name))
+    write_forms(edit writer, atlas, atlas.find_question(name))
   } else {
     for question in atlas.questions { write_forms(edit writer, atlas, question) }
   }
@@ -84,16 +76,10 @@ fn write_forms(edit writer: csv.Writer, atlas: Index, question: Question) {
   }
 }
 
-pub fn find_question(atlas: Index, name: Str) -> read Question {
-  number = Names(atlas.questions.map(question => question.name)).find(name)
-    else fail Unknown { message: "there's no question \"{name}\"" }
-  atlas.questions[number]
-}
-
 // The form may be several, as in a cell. Without one, it lists them all. It's already in the
 // query's terms, so a type isn't itself regrouped.
 pub fn where_used(atlas: Index, terms: Terms, question: Str, form: Str?) -> Text {
-  asked = find_question(atlas, question)
+  asked = atlas.find_question(question)
   var usages = usage.of_question(atlas, terms.of_question(asked))
   if form is some(cell) {
     usages = named_in(cell, usages) catch unused {

@@ -24,19 +24,14 @@ pub type Types {
 
 // `questions` has the names of the index's questions.
 pub fn parse(questions: [Text], text: Str) -> Types fails Mistake {
-  numbers = Names(questions)
+  numbers = Names(:question, questions)
   var reader = csv_file.open(text, headings, :exact), types = Types {}
   while csv_file.next_row(edit reader) {
     line = reader.line
     [name, form_cell, type_cell] = reader.row
       else fail Mistake { line, message: "expected a question, a form and a type" }
     var question: Str? = none
-    if not name.is_empty() {
-      number = numbers.find(name)
-        else fail Mistake { line, message: "there's no question \"{name}\"" }
-      question = questions[number]
-    }
-
+    if not name.is_empty() { question = questions[numbers.find_on_line(name, line)] }
     forms = answers.forms_in(form_cell)
     if forms.is_empty() { fail Mistake { line, message: "the row has no form" } }
     types.add(question, forms, Row { line, types: answers.forms_in(type_cell) })
