@@ -3,7 +3,7 @@ import crc
 import csv
 import server/scenarios { CommandResult, run_command }
 import ../index { Index }
-import ../main { index_bytes, printed, ranking, refused, with_atlas }
+import ../main { index_bytes, printed, ranking, refused, warnings, with_atlas }
 import ../survey { Survey }
 import ./surveys { line_survey, other_survey, spreadsheet_survey }
 
@@ -90,8 +90,20 @@ test "a file that isn't a whole index is refused" with scenarios {
   })
 }
 
-test "runs that are damaged behind a correct checksum are refused when they're read"
+// Saves the index as `bad`, with some bytes replaced and a correct checksum.
+fn write_damaged(before: [u8], after: [u8]) {
+  file = index_bytes()
+  body = file[4..file.size - 4].replace(before, after)
+  scenarios.write_file("bad", concat([file[..4], body, crc.crc32(0, body).le_bytes()]))
+}
+
+// The only run of `other_survey` is the byte before its list of answers. It now covers two
+// villages.
+fn write_damaged_run() { write_damaged("\u{0}aFÜrbsi", "\u{1}aFÜrbsi") }
+
+test "damage behind a correct checksum is refused, at once or when the runs are read"
     with scenarios {
+  is_in_run = each(false, true)
   command = each(
     "export bad",
     "show bad Au",
@@ -105,12 +117,22 @@ test "runs that are damaged behind a correct checksum are refused when they're r
     "place bad -",
   )
   with_atlas(other_survey, () => {
-    file = index_bytes()
+    if is_in_run { write_damaged_run() } else { write_damaged("47", "4\u{1}") }
 
-    // The last byte before the checksum is the only run, which now covers two villages.
-    body = concat([file[4..file.size - 5], [u8(1)]])
-    scenarios.write_file("bad", concat([file[..4], body, crc.crc32(0, body).le_bytes()]))
+    // This is the only command that reads no runs.
+    expect run_command("chain bad").exit_code == if is_in_run { 0 } else { 1 }
     expect run_command(command, input: "question,answer\napple,Ürbsi\n")
       == refused("bad is damaged, so build it again")
+  })
+}
+
+test "place has warned of a form that nobody uses by the time that it finds a damaged run"
+    with scenarios {
+  with_atlas(other_survey, () => {
+    write_damaged_run()
+    refusal = refused("bad is damaged, so build it again")
+    warning = warnings(["no village says \"x\" for \"apple\""])
+    expect run_command("place bad -", input: "question,answer\napple,x\n")
+      == CommandResult { ..refusal, stderr: warning + refusal.stderr }
   })
 }
