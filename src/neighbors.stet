@@ -30,9 +30,10 @@ pub fn find(atlas: Index, scope: Scope, reach: Reach?, min_compared: Int?) -> Fi
     :one_question(asked) => boundaries.measure(atlas, borders, [asked])
   }
 
-  // The default goes by just the scope's pairs. On one question it's always 1, since no pair can
-  // rest on more, so a question's map leaves nothing out.
-  cutoff = Cutoff(min_compared, pairs.map(pair => pair.tally))
+  // On one question no pair can rest on more than that one, so there's no default to work out.
+  // Otherwise the default goes by just the scope's pairs.
+  least: Int? = if scope is :one_question(_) { 1 } else { min_compared }
+  cutoff = Cutoff(least, pairs.map(pair => pair.tally))
   ranked = boundaries.rank(pairs, cutoff.min_compared)
 
   possible_warnings = [
