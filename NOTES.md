@@ -16,36 +16,34 @@
 13. Adding U+200B, U+00AD, U+2060 or U+FEFF to a form never changes a share, or a count of agreements or disagreements.
 
 ## Other rules
-- A gap is stored as a run like any other answer, and counts in the total of runs. So villages with the same gaps are drawn together in the chain.
-- One shared form is full agreement. Two answers disagree only if they have no form in common.
-- `-`, `?` and `NA` are forms like any other, so two villages that have the same one agree, unless a types file drops it.
-- Neighbors are on the map, and not in the chain.
-- Each form has a color on a question's map, but beyond about 20 forms some may look alike, and after 360 they repeat.
-- A cell is stored as it was written, so `a|b` and `b|a` are different answers for runs and for chaining, as are two that differ in an invisible character. They have the same forms in every query.
-- A cell may have any number of forms. Spaces around a form and the way that an accent is encoded don't matter, but case does. A cell with only spaces, bars and the four invisible characters is unanswered.
-- Names are matched as forms are, so case counts, and any Unicode space around one doesn't. A survey that repeats a name is refused, so two villages called Wil need something like their cantons added.
-- An earlier version's index may have two names that now count as one. Each is found by its own spelling, and any other spelling finds the one that has no such characters, or else the later one.
+### Forms and names
+- A cell may have any number of forms. Case counts in a form and in a name, but the way that an accent is encoded doesn't, and nor does any Unicode space around it. A cell with only spaces, bars and the four invisible characters is unanswered.
+- A survey that repeats a name is refused, so two villages called Wil need something like their cantons added. An earlier version's index may have two names that now count as one. Each is found by its own spelling, and any other spelling finds the one that has no invisible characters or spaces around it, or else the later one.
+
+### Building
+- Runs and chaining go by a cell as it was written, so `a|b` and `b|a` are different answers there, as are two that differ in an invisible character. A gap is a run like any other, so villages with the same gaps are drawn together in the chain.
+- The first chain starts at the survey's first village, and keeps going to the remaining one with the highest share of identical answers. Gaps don't count in that share.
 - For the limit on an answer with a line break, a lone CR is one too, and the header's separators are those between its cells. A row that breaks it is refused for that, even if it has the wrong number of cells too.
-- A file that begins with `DMAP` counts as an index, even if it's damaged, and one that's lost those bytes doesn't. `build` looks at `--out` just before it saves, so a mistake in the survey is reported first. It follows links, such as `/dev/stdout` when that's a file, and doesn't replace a file that it can't read.
+- A file that begins with `DMAP` counts as an index, and one that's lost those bytes doesn't. `build` looks at `--out` just before it saves, so a mistake in the survey is reported first. It follows links, such as `/dev/stdout` when that's a file. It doesn't read a pipe or a device, or replace a file that it can't read.
 - If `build` can't print its summary, it exits with 1, though the new index is saved.
-- `export` writes the survey's own order of rows, with commas, LF and only the quotes that are needed, which include those around a cell that begins with U+FEFF.
-- The first chain starts at the survey's first village, and keeps going to the remaining one with the highest share of identical answers.
-- Each point of the map belongs to the nearest village within reach, and villages are neighbors if their land shares more than a single point. Villages with the same coordinates are one site: they're neighbors, share their other neighbors, and have no hop between them. With only one site, the default reach is 1 km.
-- The warning about villages with no neighbor goes by the map alone, whatever they answered. A survey of one village doesn't get it, and nor do far-off villages that are each other's neighbors.
-- The warning about separate groups comes before any other, and goes by the whole map, even if `--village` names a village that has no neighbor.
-- The map is treated as flat, which suits a country, and doesn't wrap at 180° of longitude. A degree of longitude is as long as it is at the sites' mean latitude, in which a far-off village counts like any other. Coordinates are rounded to about a centimeter. A wall that's only centimeters long can be missed if its other village is on another continent.
+
+### Neighbors
+- Two villages' land has to share more than a single point for them to be neighbors.
+- Villages with the same coordinates are one site. They're neighbors, share their other neighbors, and have no hop between them, and with only one site the default reach is 1 km. On a map they share one patch, which has all their forms, and they count as a pair for `--min-compared` though they have no line. A question's map has no line between two patches with a form in common.
+- A degree of longitude is as long as it is at the sites' mean latitude, in which a far-off village counts like any other. Coordinates are rounded to about a centimeter. A wall that's only centimeters long can be missed if its other village is on another continent.
+- The warning about separate groups comes first, then the one about villages with no neighbor, and then the one about pairs that were left out. The first two go by the whole map, whatever the villages answered. A survey of one village doesn't get the second, and nor do far-off villages that are each other's neighbors.
+- `boundaries --village` has that village in the first column, and full ties go by the neighbor's place in the survey. A pair may be in one village's list and not in the other's, since each has its own default. It prints `Fern has no neighbor.` by the map alone, even for a survey of one village. One that has neighbors, but too little to compare with any, gets `No neighbors answered enough of the same questions.`
+
+### What's printed
 - In a ranking, equal shares go by the number of agreements (or for boundaries, disagreements), and then by the survey's order. A village or a pair with nothing to compare isn't listed. Percentages are rounded down.
-- `boundaries --village` lists just that village's pairs, with it in the first column, and full ties go by the neighbor's place in the survey. Its warning about the default counts just the village's own pairs.
-- With `--village`, the default for `--min-compared` comes from that village's own pairs. So a pair may be in one village's list and not in the other's.
-- `--village` prints `Fern has no neighbor.` by the map alone, even for a survey of one village, and with the name as the survey spells it. A village that has neighbors, but too little to compare with any, gets `No neighbors answered enough of the same questions.`
-- The overall map leaves out the same pairs as `boundaries` does without `--village`, with the same warning. Villages with the same coordinates count as a pair there too, though they have no line.
-- A question's forms are listed with the most widely used first, and then in the order of their bytes. A control character in a name or a form is printed as U+FFFD in listings and maps, and as itself by `export` and `show`.
+- A question's forms or types are listed with the most widely used first, and then in the order of their bytes. In `forms`, a question that nobody answered has no rows.
+- A control character in a name or a form is printed as U+FFFD in listings and maps, and as itself by `export`, `show` and `forms`.
+- `export` writes the survey's own order of rows, with commas, LF and only the quotes that are needed, which include those around a cell that begins with U+FEFF.
 - `where` reads its form like a cell, so `a|b` lists both. It's refused if no village uses one of them. A form that begins with `-` needs `--` before it.
+- A map prints the villages' names if there are at most 100, and otherwise has them as tooltips. Its page grows to hold its title, its legend and those names, whose widths are estimated at 0.7 of the font's size for each letter.
+
+### Visitors' files and types files
+- Both have the same separators as a survey. A visitor's header may have further cells, but a types file's can't, and a types file can't be `-`.
 - A visitor's unknown or repeated question is refused. A form that no village uses gets a warning, and is compared like any other.
-- A map shows every village at one scale, so a far-off one makes the rest small.
-- A map's page grows to hold its title, its legend and the villages' names. Their widths are estimated, at 0.7 of the font's size for each letter.
-- A map prints the villages' names if there are at most 100, and otherwise has them as tooltips. Villages with the same coordinates share one patch, which has all their forms. A question's map has no line between two patches with a form in common, and on the overall map their line is that of the pair of villages that differs most.
-- A types file has the same separators as a visitor's, but its header has no further cells, and it can't be `-`. Only a question cell with nothing in it means every question, so one with just a space or an invisible character is an unknown question.
-- Two rows of a types file that cover one form for one question are refused at the later row, and the message names the earlier one too. One row may repeat a form. What an earlier version's `forms` printed is refused too, if two of its rows differ only in invisible characters, or a form has nothing else.
-- With `--types`, listings and maps are worded as they are for forms. A type is listed, ordered and colored as a form of that name would be.
-- `forms` prints a control character as itself, as `export` does. A question that nobody answered has no rows.
+- In a types file, only a question cell with nothing in it means every question, so one with just a space or an invisible character is an unknown question.
+- Two rows of a types file that cover one form for one question are refused at the later row, and the message names the earlier one too. One row may repeat a form.
