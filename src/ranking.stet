@@ -11,6 +11,8 @@ pub data Cutoff { min_compared: Int, left_out: Int }
 // Takes the user's --min-compared, or else the default for these results. The user is told only of
 // what the default leaves out, and not of results that have nothing to compare.
 pub fn Cutoff.new(given: Int?, tallies: [Tally]) -> Cutoff {
+  claim result.min_compared == (given else answers.default_min_compared(tallies))
+
   if given is some(min_compared) { return Cutoff { min_compared, left_out: 0 } }
   default = answers.default_min_compared(tallies)
   Cutoff { min_compared: default, left_out: tallies.count(tally => 0 < tally.compared() < default) }
